@@ -26,7 +26,9 @@ pub fn label(thirds: Thirds) -> Text { "f/{series[(thirds - widest) / 3]}{thirds
 // Returns the count that has this label, or none if none does.
 pub fn parse(text: Str) -> Thirds? {
   claim if result is some(thirds) { label(thirds) == text }
-  claim if result is none { every thirds in widest..=narrowest { label(thirds) != text } }
+  claim if result is none {
+    every thirds in widest..=narrowest { label(thirds) != text }
+  }
 
   for thirds in widest..=narrowest {
     if label(thirds) == text { return thirds }

@@ -1,0 +1,60 @@
+// Where things are, in meters. The subject plane is z = 0. Seen from the camera, x runs to the
+// right and y runs up, and z comes out of the plane toward the camera.
+import math { pi }
+import vectors { vec2, vec3 }
+import extra/space
+
+// Summing a small, distant light cancels most of a float's digits, so these aren't shading's F32s.
+pub type Vec2 = vectors.Vec2<F64>
+pub type Vec3 = vectors.Vec3<F64>
+
+pub type Coordinate = F64 where -1000.0 <= it <= 1000.0, "must be from -1000 to 1000 meters"
+pub type Length = F64 where 0.001 <= it <= 100.0, "must be from 0.001 to 100 meters"
+pub type Degrees = F64 where -360.0 <= it <= 360.0, "must be from -360 to 360 degrees"
+
+// With no pan or tilt, a light faces the plane squarely. A positive pan swings its beam toward the
+// right of the picture, and a positive tilt then raises it.
+pub data Aim { pan: Degrees = 0.0, tilt: Degrees = 0.0 }
+
+// Takes a direction in the light's own frame, where it shines along -z, to one in the studio.
+pub fn Aim.rotation(self) -> space.Mat3<F64> {
+  turn(vec3(0.0, -1.0, 0.0), @pan).times(turn(vec3(1.0, 0.0, 0.0), @tilt))
+}
+
+pub fn Aim.facing(self) -> Vec3 { @rotation().apply(vec3(0.0, 0.0, -1.0)) }
+
+// Unlike a quaternion, this is exact at right angles, so a light that's edge-on leaks nothing.
+fn turn(axis: Vec3, degrees: F64) -> space.Mat3<F64> {
+  space.Mat3.from_axis_cos_sin(axis, space.direction_from_degrees(degrees))
+    else panic("an axis has a length")
+}
+
+// The flat face that a light shines from.
+pub type Shape = softbox(Rectangle) | strobe(Disc)
+
+pub data Rectangle { width: Length, height: Length }
+pub data Disc { diameter: Length }
+
+pub fn Shape.area(self) -> F64 {
+  match self {
+    :softbox(box) => box.width * box.height
+    :strobe(disc) => pi * disc.diameter * disc.diameter / 4.0
+  }
+}
+
+// Returns the face's corners in order, around its center.
+pub fn Shape.corners(self) -> List<Vec2> {
+  match self {
+    :softbox(box) => {
+      x = box.width / 2.0
+      y = box.height / 2.0
+      [vec2(-x, -y), vec2(x, -y), vec2(x, y), vec2(-x, y)]
+    }
+    :strobe(_) => {
+      // A disc is taken as the regular 12-gon of the same area, which is 3 times its radius
+      // squared.
+      radius = (@area() / 3.0).sqrt()
+      List.filled_by(12, i => space.direction_from_degrees(30.0 * F64(i)) * radius)
+    }
+  }
+}
