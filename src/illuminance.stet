@@ -1,0 +1,129 @@
+// How much light reaches a spot on the subject plane.
+import vectors { vec3 }
+import ./geometry { Aim, Shape, Vec2, Vec3 }
+
+pub type Lux = F64 where it >= 0.0
+
+// A light, as a flat face that glows evenly on one side.
+pub type Source {
+  pub readonly center: Vec3,
+  pub readonly facing: Vec3,
+  outline: List<Vec3>,  // The part of the face that's in front of the plane.
+  luminance: F64,       // In candela per square meter.
+}
+
+// `candela` is the light's intensity straight ahead.
+pub fn Source.new(center: Vec3, aim: Aim, shape: Shape, candela: F64) -> Source {
+  claim identical(result.center, center) and identical(result.facing, aim.facing())
+
+  rotation = aim.rotation()
+  face = shape.corners().map(corner => center + rotation.apply(vec3(corner.x, corner.y, 0.0)))
+  Source {
+    center,
+    facing: aim.facing(),
+    outline: part_in_front(face),
+    luminance: candela / shape.area(),
+  }
+}
+
+fn part_in_front(polygon: [Vec3]) -> List<Vec3> {
+  var kept = List<Vec3>()
+  for i, from in polygon {
+    to = polygon[(i + 1) % polygon.size]
+    if from.z > 0.0 { kept.push(from) }
+    if (from.z > 0.0) != (to.z > 0.0) {
+      crossing = from.mix(to, from.z / (from.z - to.z))
+      kept.push(vec3(crossing.x, crossing.y, 0.0))
+    }
+  }
+
+  kept
+}
+
+pub fn Source.is_behind_plane(self) -> Bool { @center.z <= 0.0 }
+
+pub fn Source.lux_at(self, spot: Vec2) -> Lux {
+  // A light behind the plane gives nothing.
+  claim if @center.z <= 0.0 { result == 0.0 }
+
+  // Nor does one that points away from the spot.
+  claim if @facing.dot(vec3(spot.x, spot.y, 0.0) - @center) <= 0.0 { result == 0.0 }
+
+  place = vec3(spot.x, spot.y, 0.0)
+  if @is_behind_plane() or @facing.dot(place - @center) <= 0.0 { return 0.0 }
+  @luminance * falloff(@outline, place)
+}
+
+// Integrates cos(at the light) * cos(at the surface) / distance^2 over a polygon. Lambert's formula
+// does that exactly, from the angle that each edge spans as seen from `place`. So unlike a sum over
+// samples, it leaves no hot spots when a softbox is close to the plane.
+fn falloff(outline: [Vec3], place: Vec3) -> F64 {
+  var sum = 0.0
+  for i, from in outline {
+    to = outline[(i + 1) % outline.size]
+    normal = (from - place).cross(to - from)
+    length = normal.length()
+    if length > 0.0 {
+      sum += length.atan2((from - place).dot(to - place)) * normal.z / length
+    }
+  }
+
+  sum.abs() / 2.0
+}
+
+pub fn total(sources: [Source], spot: Vec2) -> Lux {
+  claim result == sum_in_order(sources, spot)
+
+  var sum: Lux = 0.0
+  for at, source in sources {
+    invariant sum == sum_in_order(sources[..at], spot)
+
+    sum += source.lux_at(spot)
+  }
+
+  sum
+}
+
+pub spec fn sum_in_order(sources: [Source], spot: Vec2) -> F64 {
+  claim result >= 0.0
+
+  last = sources.last() else return 0.0
+  sum_in_order(sources[..sources.size - 1], spot) + (known_lux(last, spot) else 0.0)
+}
+
+// To a proof, this is none where `lux_at` would panic, as it does rather than return a NaN.
+fn known_lux(source: Source, spot: Vec2) -> Lux? { source.lux_at(spot) }
+
+// Wherever in the list a light is added, no spot gets darker, even by a rounding error.
+pub proof fn adding_a_light_never_darkens(fewer: [Source], more: [Source], at: Size, spot: Vec2) {
+  require at < more.size, identical(fewer, more[..at] + more[at + 1..])
+
+  claim if total(fewer, spot) returns before and total(more, spot) returns after { before <= after }
+
+  insertion_never_lowers(fewer, more, at, spot)
+}
+
+proof fn insertion_never_lowers(fewer: [Source], more: [Source], at: Size, spot: Vec2) {
+  require at < more.size, identical(fewer, more[..at] + more[at + 1..])
+
+  claim sum_in_order(fewer, spot) <= sum_in_order(more, spot)
+
+  if at == fewer.size {
+    prove identical(more[..more.size - 1], fewer)
+  } else {
+    last = fewer.size - 1
+    prove identical(more[last + 1], fewer[last])
+    insertion_never_lowers(fewer[..last], more[..last + 1], at, spot)
+    rounding_keeps_order(
+      sum_in_order(fewer[..last], spot),
+      sum_in_order(more[..last + 1], spot),
+      known_lux(fewer[last], spot) else 0.0,
+    )
+  }
+}
+
+proof fn rounding_keeps_order(less: F64, more: F64, added: F64) {
+  require 0.0 <= less <= more, added >= 0.0
+
+  claim less + added <= more + added
+}
