@@ -1,0 +1,59 @@
+// What an incident-light meter would make of an illuminance.
+import ./f_stop
+import ./illuminance { Lux }
+
+// The constant C of a meter with a flat receptor, in N^2 / t = lux * ISO / C (ISO 2720).
+const calibration = 250.0
+
+pub type Iso = Int where 1 <= it <= 10_000_000
+pub type Seconds = F64 where 1e-6 <= it <= 1e6
+
+// A shutter speed keeps its spelling, so that 1/125 isn't shown as 0.008.
+pub type Shutter { pub readonly seconds: Seconds, spelling: Text }
+
+pub Shutter is Shown {
+  fn text(self) -> Text { @spelling }
+}
+
+pub Shutter is FromText {
+  misfit = "must be a time in seconds from 1/1000000 to 1000000, such as 1/125 or 2"
+
+  fn read(text: Str) -> Shutter? {
+    (numerator, denominator) = text.cut('/')
+    top = try numerator.to_float()
+    bottom = try (denominator else "1").to_float()
+    if bottom <= 0.0 { return none }
+    Shutter { seconds: try Seconds.of(top / bottom), spelling: text }
+  }
+}
+
+pub const usual_shutter = Shutter { seconds: 1.0 / 125.0, spelling: "1/125" }
+
+pub data Camera { iso: Iso = 100, shutter: Shutter = usual_shutter }
+
+// Returns the exposure value at the camera's ISO, or none where there's no light.
+pub fn Camera.exposure_value(self, lux: Lux) -> F64? {
+  if lux == 0.0 { return none }
+  lux.log2() + (F64(@iso) / calibration).log2()
+}
+
+// Returns the nearest f-stop in third stops from f/1, whether or not it has a label, or none where
+// there's no light.
+pub fn Camera.thirds(self, lux: Lux) -> Int? {
+  stops = (try @exposure_value(lux)) + @shutter.seconds.log2()
+  (3.0 * stops).round_half_ceiling().to_int() else panic("an illuminance is finite")
+}
+
+// Returns the f-stop's label, or says why there isn't one.
+pub fn Camera.suggestion(self, lux: Lux) -> Text {
+  thirds = @thirds(lux) else return "no light"
+  if thirds < f_stop.widest { return "too dark" }
+  if thirds > f_stop.narrowest { return "too bright" }
+  f_stop.label(thirds)
+}
+
+// Returns the steady intensity that exposes a picture as a flash does while the shutter is open.
+// A guide number is the f-number that the flash calls for at one meter and ISO 100.
+pub fn Shutter.flash_candela(self, guide_number: F64) -> F64 {
+  guide_number * guide_number * calibration / 100.0 / @seconds
+}
