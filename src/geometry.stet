@@ -1,5 +1,6 @@
 // Where things are, in meters. The subject plane is z = 0. Seen from the camera, x runs to the
 // right and y runs up, and z comes out of the plane toward the camera.
+import json { Json }
 import math { pi }
 import vectors { vec2, vec3 }
 import extra/space
@@ -34,6 +35,8 @@ pub type Shape = softbox(Rectangle) | strobe(Disc)
 
 pub data Rectangle { width: Length, height: Length }
 pub data Disc { diameter: Length }
+
+pub Shape is Json { tag = :member("type") }
 
 pub fn Shape.area(self) -> F64 {
   match self {

@@ -1,0 +1,33 @@
+// A light's power setting, as a flash shows it: a fraction of full power, plus thirds of a stop.
+import ./f_stop
+
+pub const lowest = -27  // 1/512
+pub const highest = 0   // 1/1
+
+// In third stops from full power.
+pub type Level = Int where lowest <= it <= highest
+
+pub data Power { level: Level }
+
+pub const full = Power { level: highest }
+
+pub fn Power.fraction(self) -> F64 { (F64(@level) / 3.0).exp2() }
+
+pub Power is Shown {
+  fn text(self) -> Text {
+    "1/{1 << -@level.floor_div(3)}{f_stop.thirds_suffix(@level)}"
+  }
+}
+
+pub Power is FromText {
+  misfit = "must be a setting from 1/512 to 1/1, such as 1/4 or 1/8+2/3"
+
+  fn read(text: Str) -> Power? {
+    for level in lowest..=highest {
+      power = Power { level }
+      if "{power}" == text { return power }
+    }
+
+    none
+  }
+}

@@ -1,0 +1,51 @@
+import ./geometry { Disc }
+
+const portrait: [u8] = embed "../examples/portrait.json"
+
+// Returns why the example is refused once it's been changed.
+fn refusal(from: Str, to: Str) -> Text {
+  _ = parse(portrait.replace(from, to)) catch e { return "{e}" }
+  "accepted"
+}
+
+test "the example is read" {
+  setup = parse(portrait)
+  expect setup.plane == Plane { left: -1.5, right: 1.5, bottom: 0.2, top: 2.4 }
+  expect setup.points[1] == Point { name: "right cheek", position: [0.08, 1.6] }
+  expect setup.lights[2] == Light {
+    name: "accent",
+    position: [1.1, 0.4, 0.35],
+    aim: Aim { pan: -20.0, tilt: 40.0 },
+    shape: :strobe(Disc { diameter: 0.18 }),
+    output: :guide_number(36.0),
+    power: Power { level: -21 },
+  }
+}
+
+test "a mistake is refused, with where it is" {
+  expect refusal(`"tilt"`, `"tlit"`)
+    == `"lights[0].aim": line 7: tlit isn't allowed here. Did you mean tilt?`
+  expect refusal("0.18", "0") == `"lights[2].shape.diameter": must be from 0.001 to 100 meters`
+  expect refusal("28", "-28") == `"lights[0].output.guide_number": must be from 0 to 10000`
+  expect refusal("1/8", "1/7")
+    == `"lights[0].power": must be a setting from 1/512 to 1/1, such as 1/4 or 1/8+2/3`
+  expect refusal("key", " ") == `"lights[0].name": can't be blank`
+  expect refusal("strobe", "torch") == `"lights[2].shape.type": must be softbox or strobe`
+  expect refusal("-0.8", `"NaN"`) == `"lights[0].position[0]": must be from -1000 to 1000 meters`
+  expect refusal("-0.8, ", "") == `"lights[0].position": has the wrong number of items`
+  expect refusal("-1.5", "1.5") == `"plane": left must be less than right`
+  expect refusal("2.4", "0.2") == `"plane": bottom must be less than top`
+  expect refusal("[1.1, 2.0]", "[1.1, 2.5]") == `a point is outside the plane's edges`
+}
+
+test "a light shines by its output and its power" {
+  light = Light {
+    name: "lamp",
+    position: [1.0, 3.0, 2.0],
+    shape: :strobe(Disc { diameter: 0.001 }),
+    output: each(Output.candela(20_000.0), Output.guide_number(8.0)),
+    power: Power { level: -6 },
+  }
+
+  expect light.source(exposure.usual_shutter).lux_at(vec2(1.0, 3.0)).is_near(1250.0, 0.01)
+}
