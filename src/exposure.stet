@@ -31,6 +31,10 @@ pub const usual_shutter = Shutter { seconds: 1.0 / 125.0, spelling: "1/125" }
 
 pub data Camera { iso: Iso = 100, shutter: Shutter = usual_shutter }
 
+pub Camera is Shown {
+  fn text(self) -> Text { "ISO {@iso}, {@shutter} s" }
+}
+
 // Returns the exposure value at the camera's ISO, or none where there's no light.
 pub fn Camera.exposure_value(self, lux: Lux) -> F64? {
   if lux == 0.0 { return none }

@@ -1,0 +1,73 @@
+// The report: where each light is aimed, and what a meter reads at each marked point.
+import unicode
+import ./exposure { Camera }
+import ./geometry { Vec2 }
+import ./illuminance { Lux, Source }
+import ./setup { Setup }
+
+pub fn text(setup: Setup, camera: Camera) -> Text {
+  sources = setup.sources(camera.shutter)
+  var sections: List<Text> = ["{camera}\n"]
+  if not setup.lights.is_empty() { sections.push(lights_table(setup, sources)) }
+  if not setup.points.is_empty() { sections.push(points_table(setup, sources, camera)) }
+  sections.join("\n")
+}
+
+fn lights_table(setup: Setup, sources: [Source]) -> Text {
+  var rows: List<List<Text>> = [["light", "power", "aimed at"]]
+  for i, light in setup.lights {
+    rows.push([light.name, "{light.power}", aimed_at(sources[i])])
+  }
+
+  unicode.format_table(rows, [])
+}
+
+// Says where the middle of the beam lands, which shows up an angle with the wrong sign.
+fn aimed_at(source: Source) -> Text {
+  if source.is_behind_plane() { return "nothing: it's behind the plane" }
+  if source.facing.z >= 0.0 { return "nothing: its axis misses the plane" }
+  spot = source.center - source.facing * (source.center.z / source.facing.z)
+  "{fixed(spot.x, 2)}, {fixed(spot.y, 2)}"
+}
+
+fn points_table(setup: Setup, sources: [Source], camera: Camera) -> Text {
+  var rows: List<List<Text>> = [["#", "point", "lux", "EV", "f-stop", "lit by"]]
+  for i, point in setup.points {
+    lux = illuminance.total(sources, point.spot())
+    rows.push([
+      "{i + 1}",
+      point.name,
+      lux_text(lux),
+      camera.exposure_value(lux).map(value => fixed(value, 1)) else "-",
+      camera.suggestion(lux),
+      shares(setup, sources, point.spot(), lux),
+    ])
+  }
+
+  unicode.format_table(rows, [:right, :left, :right, :right])
+}
+
+fn lux_text(lux: Lux) -> Text {
+  if lux == 0.0 or lux >= 100.0 { return lux.to_fixed(0) }
+  if lux < 0.01 { "<0.01" } else { lux.to_fixed(2) }
+}
+
+// Lists the lights that reach a spot, each with its part of the total.
+fn shares(setup: Setup, sources: [Source], spot: Vec2, total: Lux) -> Text {
+  var parts = List<Text>()
+  for i, light in setup.lights {
+    lux = sources[i].lux_at(spot)
+    if lux == 0.0 { continue }
+    percent = 100.0 * lux / total
+    parts.push("{light.name} {if percent < 1.0 { "<1" } else { percent.to_fixed(0) }}%")
+  }
+
+  parts.join(", ")
+}
+
+// Like `to_fixed`, but a number that rounds to zero has no sign.
+pub fn fixed(number: F64, places: Int) -> Text {
+  require 0 <= places <= 15
+
+  (number.round_to(places) + 0.0).to_fixed(places)
+}
