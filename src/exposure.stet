@@ -56,6 +56,12 @@ pub fn Camera.suggestion(self, lux: Lux) -> Text {
   f_stop.label(thirds)
 }
 
+// Returns how many stops brighter `a` is than `b`, or none if either has no light.
+pub fn stops_between(a: Lux, b: Lux) -> F64? {
+  if a == 0.0 or b == 0.0 { return none }
+  a.log2() - b.log2()
+}
+
 // Returns the steady intensity that exposes a picture as a flash does while the shutter is open.
 // A guide number is the f-number that the flash calls for at one meter and ISO 100.
 pub fn Shutter.flash_candela(self, guide_number: F64) -> F64 {

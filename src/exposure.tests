@@ -37,7 +37,13 @@ test "twice the light is one stop more" (iso: Iso, count: u32) {
   lux = (F64(count) + 1.0) / 1000.0
   expect (ev(camera, 2.0 * lux) - ev(camera, lux)).is_near(1.0, 1e-9)
   expect camera.thirds(2.0 * lux) == camera.thirds(lux).map(thirds => thirds + 3)
+  expect stops_between(2.0 * lux, lux) is some(stops) and stops.is_near(1.0, 1e-9)
 }
+
+expect stops_between(16.0, 128.0) == -3.0
+expect stops_between(5.0, 5.0) == 0.0
+expect stops_between(5.0, 0.0) is none
+expect stops_between(0.0, 5.0) is none
 
 test "a flash meters at its guide number from one meter, at any shutter speed" {
   camera = Camera { shutter: shutter(each("1/250", "1/60", "2")) }

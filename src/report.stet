@@ -1,4 +1,5 @@
-// The report: where each light is aimed, and what a meter reads at each marked point.
+// The report: where each light is aimed, what a meter reads at each marked point, and the ratios
+// between the points.
 import unicode
 import ./exposure { Camera }
 import ./geometry { Vec2 }
@@ -10,6 +11,7 @@ pub fn text(setup: Setup, camera: Camera) -> Text {
   var sections: List<Text> = ["{camera}\n"]
   if not setup.lights.is_empty() { sections.push(lights_table(setup, sources)) }
   if not setup.points.is_empty() { sections.push(points_table(setup, sources, camera)) }
+  if setup.points.size >= 2 { sections.push(ratios_table(setup, sources)) }
   sections.join("\n")
 }
 
@@ -63,6 +65,27 @@ fn shares(setup: Setup, sources: [Source], spot: Vec2, total: Lux) -> Text {
   }
 
   parts.join(", ")
+}
+
+// Compares every pair of points.
+fn ratios_table(setup: Setup, sources: [Source]) -> Text {
+  luxes = setup.points.map(point => illuminance.total(sources, point.spot()))
+  var rows: List<List<Text>> = [["brighter", "dimmer", "stops", "ratio"]]
+  for i in 0..luxes.size {
+    for j in i + 1..luxes.size {
+      // Points that differ only by rounding, as mirror images do, stay in the setup's order.
+      (brighter, dimmer) = if luxes[j] > luxes[i] * (1.0 + 1e-9) { (j, i) } else { (i, j) }
+      (stops, ratio) = ratio_cells(luxes[brighter], luxes[dimmer])
+      rows.push([setup.points[brighter].name, setup.points[dimmer].name, stops, ratio])
+    }
+  }
+
+  unicode.format_table(rows, [:left, :left, :right, :right])
+}
+
+fn ratio_cells(brighter: Lux, dimmer: Lux) -> (Text, Text) {
+  stops = exposure.stops_between(brighter, dimmer) else return ("-", "-")
+  (fixed(stops, 1), "{(brighter / dimmer).to_fixed(1)}:1")
 }
 
 // Like `to_fixed`, but a number that rounds to zero has no sign.

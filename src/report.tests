@@ -50,6 +50,23 @@ test "a point with no light has no exposure value" {
     """
 }
 
+// At 45 degrees, the distance costs one stop and the two cosines cost another.
+test "every pair of points has a ratio, with the brighter one first" {
+  expect text(studio([lamp("key", 1000.0)], [1.0, 0.0, -1.0]), Camera {}).ends_with("""
+
+    brighter  dimmer  stops  ratio
+    b         a         2.0  4.0:1
+    a         c         0.0  1.0:1
+    b         c         2.0  4.0:1
+
+    """)
+}
+
+test "there's no ratio to a point with no light" {
+  expect text(studio([lamp("key", 1000.0, pan: 90.0)], [-1.0, 1.0]), Camera {})
+    .ends_with("b         a           -      -\n")
+}
+
 expect text(studio([], []), Camera { iso: 400 }) == "ISO 400, 1/125 s\n"
 
 expect aimed_at(lamp("key", 1.0, z: 2.0, pan: -45.0).source(exposure.usual_shutter))
