@@ -5,16 +5,18 @@ import system
 import ./exposure { Camera, Iso, Shutter }
 import ./report
 import ./setup
+import ./target { Target }
 
 // Plans studio lighting: meters the marked points of a setup file.
 data Options {
   setup: cli.File,
-  iso: Iso = 100,                             // the camera's ISO
+  iso: Iso = 100,  // the camera's ISO
   shutter: Shutter = exposure.usual_shutter,  // the shutter speed, in seconds
+  target: Target?,  // also print the power settings that give this f-stop at the first point
 }
 
 Options is cli.Cli {
-  setup as "SETUP", iso as "--iso", shutter as "--shutter SECONDS"
+  setup as "SETUP", iso as "--iso", shutter as "--shutter SECONDS", target as "--target F-STOP"
 }
 
 // The ways that a run can fail. Each one holds the message for the user.
@@ -25,7 +27,12 @@ fn run(options: Options) {
   studio = setup.parse(bytes) catch e { fail Failure.bad_setup("{options.setup.text()}: {e}") }
   camera = Camera { iso: options.iso, shutter: options.shutter }
 
-  text = report.text(studio, camera)
+  var text = report.text(studio, camera)
+  if options.target is some(wanted) {
+    advice = target.advice(wanted, studio, camera) catch e { fail Failure.bad_setup(e.message) }
+    text.add("\n{advice}")
+  }
+
   io.with_stdout(add => add(text)) catch e {
     fail Failure.write_failed("the report is incomplete: {e}")
   }

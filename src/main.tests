@@ -19,6 +19,18 @@ test "ISO moves a flash's f-stop, and shutter speed doesn't" with scenarios {
   })
 }
 
+test "a target adds power settings to the report" with scenarios {
+  with_tool(() => {
+    expect run_command("portrait.json --target f/8+1/3").stdout.contains("\nkey     1/8+2/3\n")
+    expect run_command("portrait.json --target f/7").exit_code == 2
+
+    away = portrait.replace(`"pan": 50`, `"pan": 230`).replace("-35", "145").replace("0.35", "-1")
+    write_file("away.json", away)
+    expect run_command("away.json --target f/8")
+      == refused(1, "no power setting meets --target, since no light reaches the first point")
+  })
+}
+
 test "a mistake gets a message and an exit code" with scenarios {
   with_tool(() => {
     write_file("bad.json", portrait.replace("0.18", "0"))

@@ -1,0 +1,50 @@
+// Works out the power settings that give a wanted f-stop at the first marked point.
+import unicode
+import ./exposure { Camera }
+import ./f_stop { Thirds }
+import ./illuminance
+import ./power { Level, Power }
+import ./setup { Setup }
+
+pub data Target { thirds: Thirds }
+
+pub Target is Shown {
+  fn text(self) -> Text { f_stop.label(@thirds) }
+}
+
+pub Target is FromText {
+  misfit = "must be a standard f-stop, such as f/8 or f/5.6+1/3"
+
+  fn read(text: Str) -> Target? { Target { thirds: try f_stop.parse(text) } }
+}
+
+pub table Unreachable | message: Str {
+  no_point            | "--target needs a marked point"
+  no_light            | "no power setting meets --target, since no light reaches the first point"
+}
+
+// Returns by how many third stops to raise every light. Moving them together keeps the ratios.
+fn shift_for(target: Target, setup: Setup, camera: Camera) -> Int {
+  point = setup.points.first() else fail Unreachable.no_point
+  lux = illuminance.total(setup.sources(camera.shutter), point.spot())
+  metered = camera.thirds(lux) else fail Unreachable.no_light
+  target.thirds - metered
+}
+
+pub fn advice(target: Target, setup: Setup, camera: Camera) -> Text {
+  shift = shift_for(target, setup, camera)
+  var rows: List<List<Text>> = [["light", "power for {target} at {setup.points[0].name}"]]
+  for light in setup.lights { rows.push([light.name, setting(light.power.level + shift)]) }
+  unicode.format_table(rows, [])
+}
+
+fn setting(level: Int) -> Text {
+  if Level.of(level) is some(possible) { return "{Power { level: possible }}" }
+  if level > power.highest {
+    "out of range: {stops(level - power.highest)} stops over full power"
+  } else {
+    "out of range: {stops(power.lowest - level)} stops under {Power { level: power.lowest }}"
+  }
+}
+
+fn stops(thirds: Int) -> Text { (F64(thirds) / 3.0).to_fixed(1) }

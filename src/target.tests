@@ -1,0 +1,36 @@
+const portrait: [u8] = embed "../examples/portrait.json"
+
+fn target(label: Str) -> Target { Target.read(label) else panic("it's a label") }
+
+test "every light moves by the same amount" {
+  expect advice(target("f/11"), setup.parse(portrait), Camera {}) == """
+    light   power for f/11 at left cheek
+    key     1/4+1/3
+    fill    1/16+2/3
+    accent  1/64+1/3
+
+    """
+}
+
+test "with the advised settings, the point meters at the target" {
+  wanted = Target { thirds: each(11..=26) }
+  var studio = setup.parse(portrait)
+  lines = advice(wanted, studio, Camera {}).lines()
+  for i, edit light in studio.lights {
+    light.power = Power.read(lines[i + 1].cut_last(' ').1 else "") else panic("it's in range")
+  }
+
+  lux = illuminance.total(studio.sources(exposure.usual_shutter), studio.points[0].spot())
+  expect Camera {}.suggestion(lux) == "{wanted}"
+}
+
+expect setting(0) == "1/1"
+expect setting(1) == "out of range: 0.3 stops over full power"
+expect setting(-27) == "1/512"
+expect setting(-32) == "out of range: 1.7 stops under 1/512"
+
+test "a target needs a point that has light" {
+  studio = setup.parse(portrait)
+  expect advice(target("f/8"), Setup { ..studio, points: [] }, Camera {}) fails :no_point
+  expect advice(target("f/8"), Setup { ..studio, lights: [] }, Camera {}) fails :no_light
+}
