@@ -13,7 +13,11 @@ pub Setup is Json
 
 // The part of the subject plane that's mapped.
 pub data Plane { left: Coordinate, right: Coordinate, bottom: Coordinate, top: Coordinate }
-  where left < right, "left must be less than right", bottom < top, "bottom must be less than top"
+  where right - left >= 0.001, "right must be at least a millimeter more than left",
+    top - bottom >= 0.001, "top must be at least a millimeter more than bottom"
+
+pub fn Plane.width(self) -> F64 { @right - @left }
+pub fn Plane.height(self) -> F64 { @top - @bottom }
 
 fn Plane.has(self, spot: Vec2) -> Bool { @left <= spot.x <= @right and @bottom <= spot.y <= @top }
 

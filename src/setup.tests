@@ -33,8 +33,8 @@ test "a mistake is refused, with where it is" {
   expect refusal("strobe", "torch") == `"lights[2].shape.type": must be softbox or strobe`
   expect refusal("-0.8", `"NaN"`) == `"lights[0].position[0]": must be from -1000 to 1000 meters`
   expect refusal("-0.8, ", "") == `"lights[0].position": has the wrong number of items`
-  expect refusal("-1.5", "1.5") == `"plane": left must be less than right`
-  expect refusal("2.4", "0.2") == `"plane": bottom must be less than top`
+  expect refusal("-1.5", "1.5") == `"plane": right must be at least a millimeter more than left`
+  expect refusal("2.4", "0.2") == `"plane": top must be at least a millimeter more than bottom`
   expect refusal("[1.1, 2.0]", "[1.1, 2.5]") == `a point is outside the plane's edges`
 }
 

@@ -1,0 +1,62 @@
+// The subject plane, cut into cells that are each metered at their middle.
+import parallel
+import vectors { vec2 }
+import ./exposure { Camera }
+import ./geometry { Vec2 }
+import ./illuminance { Source }
+import ./setup { Plane }
+
+// How many cells there are along the plane's longer side.
+pub type Resolution = Int where 100 <= it <= 4000
+
+// Column 0 is on the left, and row 0 is at the top.
+pub type Grid {
+  pub readonly plane: Plane,
+  pub readonly columns: Int,
+  pub readonly rows: Int,
+  readings: List<i16?>,  // Row by row. The logarithm of any float fits, even in thirds.
+}
+
+pub fn Grid.new(plane: Plane, resolution: Resolution, sources: [Source], camera: Camera) -> Grid {
+  longer = max(plane.width(), plane.height())
+  columns = (plane.width() / longer * F64(resolution)).round().to_int_clamped(1, resolution)
+  rows = (plane.height() / longer * F64(resolution)).round().to_int_clamped(1, resolution)
+
+  var grid = Grid { plane, columns, rows, readings: [] }
+  grid.readings = parallel.filled_by(columns * rows, cell => {
+    lux = illuminance.total(sources, grid.spot(cell % columns, cell / columns))
+    camera.thirds(lux).map(thirds => i16(thirds))
+  })
+
+  grid
+}
+
+// Returns the middle of a cell.
+pub fn Grid.spot(self, column: Int, row: Int) -> Vec2 {
+  vec2(
+    @plane.left + @plane.width() * (F64(column) + 0.5) / F64(@columns),
+    @plane.top - @plane.height() * (F64(row) + 0.5) / F64(@rows),
+  )
+}
+
+// These return the cell that a place is in. The plane's edges belong to its outermost cells.
+pub fn Grid.column_at(self, x: F64) -> Int {
+  ((x - @plane.left) / @plane.width() * F64(@columns)).floor().to_int_clamped(0, @columns - 1)
+}
+
+pub fn Grid.row_at(self, y: F64) -> Int {
+  ((@plane.top - y) / @plane.height() * F64(@rows)).floor().to_int_clamped(0, @rows - 1)
+}
+
+// Returns a cell's f-stop in third stops, or none if it has no light.
+pub fn Grid.thirds(self, column: Int, row: Int) -> Int? {
+  require 0 <= column < @columns, 0 <= row < @rows
+
+  @readings[row * @columns + column].map(thirds => Int(thirds))
+}
+
+// Returns the dimmest and the brightest reading of the cells that have light, if any do.
+pub fn Grid.extremes(self) -> (Int, Int)? {
+  lit = @readings.filter_map(reading => reading)
+  (Int(try lit.min()), Int(try lit.max()))
+}

@@ -1,0 +1,30 @@
+import vectors { vec3 }
+import ./geometry { Aim, Disc }
+
+const wall = Plane { left: -1.0, right: 3.0, bottom: 0.0, top: 2.0 }
+
+test "cells are square, and cover the plane from its top left" {
+  grid = Grid(wall, 200, [], Camera {})
+  expect (grid.columns, grid.rows) == (200, 100)
+  expect (grid.spot(0, 0) - vec2(-0.99, 1.99)).length() < 1e-12
+  expect (grid.spot(199, 99) - vec2(2.99, 0.01)).length() < 1e-12
+  expect (grid.column_at(-1.0), grid.row_at(2.0)) == (0, 0)
+  expect (grid.column_at(3.0), grid.row_at(0.0)) == (199, 99)
+  expect (grid.column_at(0.01), grid.row_at(0.49)) == (50, 75)
+  expect grid.extremes() is none
+}
+
+test "a sliver of a plane still has a cell across it" {
+  grid = Grid(Plane { left: 0.0, right: 0.001, bottom: -1000.0, top: 1000.0 }, 100, [], Camera {})
+  expect (grid.columns, grid.rows) == (1, 100)
+}
+
+test "the brightest cell is under the light" {
+  source = Source(vec3(0.01, 1.49, 1.0), Aim {}, :strobe(Disc { diameter: 0.01 }), 20_000.0)
+  grid = Grid(wall, 200, [source], Camera {})
+  expect grid.thirds(50, 25) == 18  // f/8
+
+  // The far corner's distance squared is 12.07, and with both cosines that costs 7.2 stops.
+  expect grid.thirds(199, 99) == -4
+  expect grid.extremes() == (-4, 18)
+}
