@@ -1,26 +1,33 @@
-// The command: reads a setup file, and prints its report.
+// The command: reads a setup file, prints its report, and saves its map.
 import cli
 import io
 import system
 import ./exposure { Camera, Iso, Shutter }
+import ./grid { Resolution }
+import ./light_map
 import ./report
 import ./setup
 import ./target { Target }
 
-// Plans studio lighting: meters the marked points of a setup file.
+// Plans studio lighting: meters the marked points of a setup file, and maps the light.
 data Options {
   setup: cli.File,
   iso: Iso = 100,  // the camera's ISO
   shutter: Shutter = exposure.usual_shutter,  // the shutter speed, in seconds
   target: Target?,  // also print the power settings that give this f-stop at the first point
+  map: cli.File?,  // save a false-color map of the plane, as a PPM
+  size: Resolution = 800,  // the map's pixels along the plane's longer side
 }
 
 Options is cli.Cli {
-  setup as "SETUP", iso as "--iso", shutter as "--shutter SECONDS", target as "--target F-STOP"
+  setup as "SETUP"
+  shutter as "--shutter SECONDS"
+  target as "--target F-STOP"
+  map as "--map FILE"
 }
 
 // The ways that a run can fail. Each one holds the message for the user.
-type Failure = bad_setup(Text) | read_failed(Text) | write_failed(Text)
+type Failure = bad_setup(Text) | bad_option(Text) | read_failed(Text) | write_failed(Text)
 
 fn run(options: Options) {
   bytes = io.read(options.setup.path()) catch e { fail Failure.read_failed("{e}") }
@@ -31,6 +38,19 @@ fn run(options: Options) {
   if options.target is some(wanted) {
     advice = target.advice(wanted, studio, camera) catch e { fail Failure.bad_setup(e.message) }
     text.add("\n{advice}")
+  }
+
+  if options.map is some(file) {
+    is_setup = io.is_same_file(file.path(), options.setup.path()) catch e {
+      fail Failure.write_failed("{e}")
+    }
+
+    if is_setup {
+      fail Failure.bad_option("--map would overwrite the setup file")
+    }
+
+    ppm = light_map.draw(studio, camera, options.size).ppm()
+    io.save(file.path(), ppm) catch e { fail Failure.write_failed("{e}") }
   }
 
   io.with_stdout(add => add(text)) catch e {
@@ -48,7 +68,7 @@ fn main() -> u8 {
   run(options) catch failure {
     return match failure {
       :bad_setup(message) => report_error(1, message)
-      :read_failed(message) => report_error(2, message)
+      :bad_option(message) | :read_failed(message) => report_error(2, message)
       :write_failed(message) => report_error(3, message)
     }
   }

@@ -1,5 +1,5 @@
 // These tests run the real main on a simulated machine.
-import server/scenarios { CommandResult, run_command, write_file }
+import server/scenarios { CommandResult, read_file, read_file_bytes, run_command, write_file }
 
 const portrait: Str = embed "../examples/portrait.json"
 
@@ -28,6 +28,19 @@ test "a target adds power settings to the report" with scenarios {
     write_file("away.json", away)
     expect run_command("away.json --target f/8")
       == refused(1, "no power setting meets --target, since no light reaches the first point")
+  })
+}
+
+test "a map is saved beside the same report, and never over the setup" with scenarios {
+  with_tool(() => {
+    expect run_command("portrait.json --map a.ppm --size 100") == run_command("portrait.json")
+    expect read_file_bytes("a.ppm") is some(ppm) and ppm.starts_with("P6\n")
+
+    expect run_command("portrait.json --map ./portrait.json")
+      == refused(2, "--map would overwrite the setup file")
+    expect read_file("portrait.json") == portrait
+    expect run_command("portrait.json --map missing/a.ppm --size 100")
+      == refused(3, `"missing/a.ppm": no such file or folder`)
   })
 }
 
