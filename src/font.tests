@@ -1,0 +1,29 @@
+test "every glyph is 7 rows of 5" {
+  expect glyph(u8(each(0..256))).words().map(row => row.size) == [5; 7]
+}
+
+test "text is drawn as its glyphs show, and is as wide as it says" {
+  font = Font { dot: 2 }
+  var picture = Picture(font.width("17"), font.height(), shading.black)
+  font.write(edit picture, 0, 0, "17", shading.white)
+
+  var seen = ""
+  for y in 0..picture.height by 2 {
+    for x in 0..picture.width by 2 {
+      seen.add(if picture.pixel(x, y)[0] > 0 { "#" } else { "." })
+    }
+
+    seen.add("\n")
+  }
+
+  expect seen == """
+    ..#...#####
+    .##.......#
+    ..#......#.
+    ..#.....#..
+    ..#....#...
+    ..#....#...
+    .###...#...
+
+    """
+}
