@@ -1,38 +1,63 @@
-// Draws the plane in false color, with a contour line at each whole stop.
+// Draws the plane in false color, with a contour line at each whole stop, its marked points and a
+// legend.
 import shading
 import ./bands { Scale }
 import ./exposure { Camera }
+import ./font { Font }
 import ./grid { Grid, Resolution }
 import ./illuminance { Source }
+import ./legend
 import ./picture { Picture }
-import ./setup { Setup }
+import ./setup { Point, Setup }
 
+const paper = shading.srgb(0x17181c)
+const ink = shading.srgb(0xe6e6e6)
 const contour_shade: F32 = 0.15
+
+// Where the grid's top left cell is in the picture, and the lettering that goes around it.
+data Frame { left: Int, top: Int, font: Font }
+
+fn frame_for(resolution: Resolution) -> Frame {
+  font = Font { dot: resolution.ceil_div(500) }
+  Frame { left: 12 * font.dot, top: 26 * font.dot, font }
+}
 
 pub fn draw(setup: Setup, camera: Camera, resolution: Resolution) -> Picture {
   sources = setup.sources(camera.shutter)
   grid = Grid(setup.plane, resolution, sources, camera)
-  scale = scale_for(grid, setup, sources, camera)
-
-  var picture = Picture(grid.columns, grid.rows, shading.black)
-  draw_cells(edit picture, grid, scale)
-  picture
-}
-
-fn scale_for(grid: Grid, setup: Setup, sources: [Source], camera: Camera) -> Scale {
-  marked = setup.points.filter_map(point => camera.thirds(illuminance.total(sources, point.spot())))
 
   // If no cell has light, any scale will do.
   (dimmest, brightest) = grid.extremes() else (0, 0)
-  Scale.covering(dimmest, brightest, marked)
+  scale = Scale.covering(dimmest, brightest, marked_readings(setup, sources, camera))
+  key = legend.rows(scale, dimmest, brightest)
+
+  frame = frame_for(resolution)
+  font = frame.font
+  gap = 12 * font.dot
+  title = "{camera}"
+  legend_left = frame.left + grid.columns + gap
+  width = max(legend_left + legend.width(font), frame.left + font.width(title)) + gap
+  height = frame.top + max(grid.rows, legend.height(key, font)) + gap
+
+  var picture = Picture(width, height, paper)
+  font.write(edit picture, frame.left, 8 * font.dot, title, ink)
+  draw_cells(edit picture, frame, grid, scale)
+  legend.draw(edit picture, legend_left, frame.top, key, font, ink)
+  for i, point in setup.points { draw_point(edit picture, frame, grid, point, "{i + 1}") }
+  picture
 }
 
-fn draw_cells(edit picture: Picture, grid: Grid, scale: Scale) {
+fn marked_readings(setup: Setup, sources: [Source], camera: Camera) -> List<Int> {
+  setup.points.filter_map(point => camera.thirds(illuminance.total(sources, point.spot())))
+}
+
+fn draw_cells(edit picture: Picture, frame: Frame, grid: Grid, scale: Scale) {
+  picture.fill(frame.left - 1, frame.top - 1, grid.columns + 2, grid.rows + 2, ink * 0.2)
   for row in 0..grid.rows {
     for column in 0..grid.columns {
       color = scale.color(grid.thirds(column, row))
       shade = if is_on_contour(grid, scale, column, row) { contour_shade } else { 1.0 }
-      picture.fill(column, row, 1, 1, color * shade)
+      picture.fill(frame.left + column, frame.top + row, 1, 1, color * shade)
     }
   }
 }
@@ -42,4 +67,22 @@ fn is_on_contour(grid: Grid, scale: Scale, column: Int, row: Int) -> Bool {
   band = scale.band(grid.thirds(column, row))
   (column + 1 < grid.columns and scale.band(grid.thirds(column + 1, row)) != band)
     or (row + 1 < grid.rows and scale.band(grid.thirds(column, row + 1)) != band)
+}
+
+// Draws a cross, under the point's number in the report. White on black shows up on any band.
+fn draw_point(edit picture: Picture, frame: Frame, grid: Grid, point: Point, number: Str) {
+  x = frame.left + grid.column_at(point.spot().x)
+  y = frame.top + grid.row_at(point.spot().y)
+  font = frame.font
+  for (color, half) in [(shading.black, font.dot), (shading.white, font.dot / 2)] {
+    reach = 3 * font.dot + half
+    picture.fill(x - reach, y - half, 2 * reach + 1, 2 * half + 1, color)
+    picture.fill(x - half, y - reach, 2 * half + 1, 2 * reach + 1, color)
+  }
+
+  left = x - font.width(number) / 2
+  top = y - 14 * font.dot
+  pad = font.dot
+  picture.fill(left - pad, top - pad, font.width(number) + 2 * pad, font.height() + 2 * pad, paper)
+  font.write(edit picture, left, top, number, shading.white)
 }

@@ -6,10 +6,12 @@ const portrait: [u8] = embed "../examples/portrait.json"
 fn channels(color: Rgb) -> List<u8> { copy color.opaque().to_packed().le_bytes()[..3] }
 
 test "each pixel has the color of the f-stop at its place, or is on a contour" {
-  studio = setup.parse(portrait)
+  studio = Setup { ..setup.parse(portrait), points: [] }
   camera = Camera { iso: 200 }
   sources = studio.sources(camera.shutter)
-  scale = scale_for(Grid(studio.plane, 150, sources, camera), studio, sources, camera)
+  (dimmest, brightest) = Grid(studio.plane, 150, sources, camera).extremes() else panic("it's lit")
+  scale = Scale.covering(dimmest, brightest, [])
+  frame = frame_for(150)
   picture = draw(studio, camera, 150)
 
   // The plane is 3 by 2.2 meters, so a cell is 2 cm.
@@ -27,7 +29,7 @@ test "each pixel has the color of the f-stop at its place, or is on a contour" {
         on_contours += 1
       }
 
-      expect picture.pixel(x, y) == channels(color)
+      expect picture.pixel(frame.left + x, frame.top + y) == channels(color)
     }
   }
 
@@ -36,5 +38,14 @@ test "each pixel has the color of the f-stop at its place, or is on a contour" {
 
 test "a plane with no light is black" {
   picture = draw(Setup { ..setup.parse(portrait), lights: [] }, Camera {}, 100)
-  expect picture.pixel(10, 10) == [0, 0, 0]
+  frame = frame_for(100)
+  expect picture.pixel(frame.left + 10, frame.top + 10) == [0, 0, 0]
+}
+
+test "a marked point gets a white cross at its place" {
+  point = Point { name: "ear", position: [0.51, 1.99] }
+  picture = draw(Setup { ..setup.parse(portrait), points: [point] }, Camera {}, 150)
+  frame = frame_for(150)
+  (x, y) = each((100, 20), (97, 20), (103, 20), (100, 17), (100, 23))
+  expect picture.pixel(frame.left + x, frame.top + y) == [255, 255, 255]
 }

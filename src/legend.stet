@@ -1,0 +1,45 @@
+// The key to the map's colors, with a row for each band.
+import arrays
+import shading { Rgb }
+import ./bands { Scale }
+import ./f_stop
+import ./font { Font }
+import ./picture { Picture }
+
+// A row has a swatch for each third of its stop, from the whole stop on the left.
+pub data Row { label: Text, swatches: [Rgb; 3] }
+
+// Lists the bands from brightest to dimmest, with those off the scale if the map has any.
+pub fn rows(scale: Scale, dimmest: Int, brightest: Int) -> List<Row> {
+  var listed = List<Row>()
+  if scale.band(brightest) is :over { listed.push(plain_row("more", scale.color(brightest))) }
+  for stop in reverse scale.dimmest..scale.brightest + 1 {
+    swatches = arrays.map([0, 1, 2], third => scale.color(3 * stop + third))
+    listed.push(Row { label: f_stop.label(3 * stop), swatches })
+  }
+
+  if scale.band(dimmest) is :under { listed.push(plain_row("less", scale.color(dimmest))) }
+  listed.push(plain_row("none", scale.color(none)))
+  listed
+}
+
+fn plain_row(label: Str, color: Rgb) -> Row { Row { label, swatches: [color; 3] } }
+
+// In the font's dots.
+const swatch_side = 10
+const row_pitch = 13
+const label_offset = 3 * swatch_side + 4
+
+pub fn width(font: Font) -> Int { label_offset * font.dot + font.width("f/0.5") }
+pub fn height(listed: [Row], font: Font) -> Int { listed.size * row_pitch * font.dot }
+
+pub fn draw(edit picture: Picture, left: Int, top: Int, listed: [Row], font: Font, ink: Rgb) {
+  side = swatch_side * font.dot
+  for i, row in listed {
+    y = top + i * row_pitch * font.dot
+    picture.fill(left - 1, y - 1, 3 * side + 2, side + 2, ink * 0.2)
+    for third, color in row.swatches { picture.fill(left + third * side, y, side, side, color) }
+    text_top = y + (side - font.height()) / 2
+    font.write(edit picture, left + label_offset * font.dot, text_top, row.label, ink)
+  }
+}
