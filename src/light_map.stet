@@ -1,5 +1,5 @@
-// Draws the plane in false color, with a contour line at each whole stop, its marked points and a
-// legend.
+// Draws the plane in false color, with a contour line at each whole stop, its marked points,
+// rulers and a legend.
 import shading
 import ./bands { Scale }
 import ./exposure { Camera }
@@ -8,18 +8,32 @@ import ./grid { Grid, Resolution }
 import ./illuminance { Source }
 import ./legend
 import ./picture { Picture }
-import ./setup { Point, Setup }
+import ./ruler { Tick }
+import ./setup { Plane, Point, Setup }
 
 const paper = shading.srgb(0x17181c)
 const ink = shading.srgb(0xe6e6e6)
 const contour_shade: F32 = 0.15
 
 // Where the grid's top left cell is in the picture, and the lettering that goes around it.
-data Frame { left: Int, top: Int, font: Font }
+data Frame { left: Int, top: Int, font: Font, across: List<Tick>, up: List<Tick> }
 
-fn frame_for(resolution: Resolution) -> Frame {
+fn frame_for(plane: Plane, resolution: Resolution) -> Frame {
   font = Font { dot: resolution.ceil_div(500) }
-  Frame { left: 12 * font.dot, top: 26 * font.dot, font }
+
+  // Ticks are far enough apart for a label of 7 characters, and more if the labels are longer.
+  meters_per_pixel = max(plane.width(), plane.height()) / F64(resolution)
+  var spacing = 45 * font.dot
+  loop {
+    across = ruler.ticks(plane.left, plane.right, F64(spacing) * meters_per_pixel)
+    up = ruler.ticks(plane.bottom, plane.top, F64(spacing) * meters_per_pixel)
+    widest = (across + up).map(tick => font.width(tick.label)).max() else 0
+    if widest + 4 * font.dot <= spacing {
+      return Frame { left: widest + 12 * font.dot, top: 26 * font.dot, font, across, up }
+    }
+
+    spacing = widest + 4 * font.dot
+  }
 }
 
 pub fn draw(setup: Setup, camera: Camera, resolution: Resolution) -> Picture {
@@ -31,17 +45,18 @@ pub fn draw(setup: Setup, camera: Camera, resolution: Resolution) -> Picture {
   scale = Scale.covering(dimmest, brightest, marked_readings(setup, sources, camera))
   key = legend.rows(scale, dimmest, brightest)
 
-  frame = frame_for(resolution)
+  frame = frame_for(setup.plane, resolution)
   font = frame.font
   gap = 12 * font.dot
   title = "{camera}"
   legend_left = frame.left + grid.columns + gap
   width = max(legend_left + legend.width(font), frame.left + font.width(title)) + gap
-  height = frame.top + max(grid.rows, legend.height(key, font)) + gap
+  height = frame.top + max(grid.rows + gap, legend.height(key, font)) + gap
 
   var picture = Picture(width, height, paper)
   font.write(edit picture, frame.left, 8 * font.dot, title, ink)
   draw_cells(edit picture, frame, grid, scale)
+  draw_rulers(edit picture, frame, grid)
   legend.draw(edit picture, legend_left, frame.top, key, font, ink)
   for i, point in setup.points { draw_point(edit picture, frame, grid, point, "{i + 1}") }
   picture
@@ -67,6 +82,24 @@ fn is_on_contour(grid: Grid, scale: Scale, column: Int, row: Int) -> Bool {
   band = scale.band(grid.thirds(column, row))
   (column + 1 < grid.columns and scale.band(grid.thirds(column + 1, row)) != band)
     or (row + 1 < grid.rows and scale.band(grid.thirds(column, row + 1)) != band)
+}
+
+fn draw_rulers(edit picture: Picture, frame: Frame, grid: Grid) {
+  font = frame.font
+  length = 3 * font.dot
+  bottom = frame.top + grid.rows
+  for tick in frame.across {
+    x = frame.left + grid.column_at(tick.meters)
+    picture.fill(x, bottom, 1, length, ink)
+    font.write(edit picture, x - font.width(tick.label) / 2, bottom + 2 * length, tick.label, ink)
+  }
+
+  for tick in frame.up {
+    y = frame.top + grid.row_at(tick.meters)
+    picture.fill(frame.left - length, y, length, 1, ink)
+    left = frame.left - 2 * length - font.width(tick.label)
+    font.write(edit picture, left, y - font.height() / 2, tick.label, ink)
+  }
 }
 
 // Draws a cross, under the point's number in the report. White on black shows up on any band.

@@ -11,7 +11,7 @@ test "each pixel has the color of the f-stop at its place, or is on a contour" {
   sources = studio.sources(camera.shutter)
   (dimmest, brightest) = Grid(studio.plane, 150, sources, camera).extremes() else panic("it's lit")
   scale = Scale.covering(dimmest, brightest, [])
-  frame = frame_for(150)
+  frame = frame_for(setup.parse(portrait).plane, 150)
   picture = draw(studio, camera, 150)
 
   // The plane is 3 by 2.2 meters, so a cell is 2 cm.
@@ -38,14 +38,29 @@ test "each pixel has the color of the f-stop at its place, or is on a contour" {
 
 test "a plane with no light is black" {
   picture = draw(Setup { ..setup.parse(portrait), lights: [] }, Camera {}, 100)
-  frame = frame_for(100)
+  frame = frame_for(setup.parse(portrait).plane, 100)
   expect picture.pixel(frame.left + 10, frame.top + 10) == [0, 0, 0]
 }
 
 test "a marked point gets a white cross at its place" {
   point = Point { name: "ear", position: [0.51, 1.99] }
   picture = draw(Setup { ..setup.parse(portrait), points: [point] }, Camera {}, 150)
-  frame = frame_for(150)
+  frame = frame_for(setup.parse(portrait).plane, 150)
   (x, y) = each((100, 20), (97, 20), (103, 20), (100, 17), (100, 23))
   expect picture.pixel(frame.left + x, frame.top + y) == [255, 255, 255]
+}
+
+test "the rulers' ticks are at their distances" {
+  studio = setup.parse(portrait)
+  picture = draw(studio, Camera {}, 150)
+  frame = frame_for(studio.plane, 150)
+  expect picture.pixel(frame.left + each(25, 75, 125), frame.top + 111) == channels(ink)
+  expect frame.up.map(tick => tick.label) == ["1m", "2m"]
+  expect picture.pixel(frame.left - 2, frame.top + 70) == channels(ink)
+}
+
+test "any setup can be drawn" (plane: Plane, lights: [setup.Light; 2], iso: exposure.Iso) {
+  corner = Point { name: "corner", position: [plane.right, plane.bottom] }
+  picture = draw(Setup { plane, lights, points: [corner] }, Camera { iso }, 100)
+  expect max(picture.width, picture.height) > 100
 }
