@@ -1,5 +1,4 @@
 // The key to the map's colors, with a row for each band.
-import arrays
 import shading { Rgb }
 import ./bands { Scale }
 import ./f_stop
@@ -7,14 +6,14 @@ import ./font { Font }
 import ./picture { Picture }
 
 // A row has a swatch for each third of its stop, from the whole stop on the left.
-pub data Row { label: Text, swatches: [Rgb; 3] }
+pub data Row { label: Text, swatches: List<Rgb> }
 
 // Lists the bands from brightest to dimmest, with those off the scale if the map has any.
 pub fn rows(scale: Scale, dimmest: Int, brightest: Int) -> List<Row> {
   var listed = List<Row>()
   if scale.band(brightest) is :over { listed.push(plain_row("more", scale.color(brightest))) }
   for stop in reverse scale.dimmest..scale.brightest + 1 {
-    swatches = arrays.map([0, 1, 2], third => scale.color(3 * stop + third))
+    swatches = List.filled_by(3, third => scale.color(3 * stop + third))
     listed.push(Row { label: f_stop.label(3 * stop), swatches })
   }
 
@@ -23,7 +22,7 @@ pub fn rows(scale: Scale, dimmest: Int, brightest: Int) -> List<Row> {
   listed
 }
 
-fn plain_row(label: Str, color: Rgb) -> Row { Row { label, swatches: [color; 3] } }
+fn plain_row(label: Str, color: Rgb) -> Row { Row { label, swatches: List.filled(3, color) } }
 
 // In the font's dots.
 const swatch_side = 10
