@@ -67,6 +67,11 @@ test "there's no ratio to a point with no light" {
     .ends_with("b         a           -      -\n")
 }
 
+test "any lights can be reported" (lights: List<Light>, iso: exposure.Iso) {
+  named = lights.map(light => Light { ..light, name: "lamp" })  // A light may be called NaN.
+  expect not text(studio(named, [0.0, -5.0, 0.001]), Camera { iso }).contains("NaN")
+}
+
 expect text(studio([], []), Camera { iso: 400 }) == "ISO 400, 1/125 s\n"
 
 expect aimed_at(lamp("key", 1.0, z: 2.0, pan: -45.0).source(exposure.usual_shutter))

@@ -43,6 +43,10 @@ pub type Candela = F64 where 0.0 <= it <= 1e9, "must be from 0 to 1000000000"
 pub type GuideNumber = F64 where 0.0 <= it <= 10_000.0, "must be from 0 to 10000"
 
 pub fn Light.source(self, shutter: Shutter) -> Source {
+  // So what's proved of a source holds for the light as the file describes it.
+  claim identical(result.center, vec3(@position[0], @position[1], @position[2]))
+  claim identical(result.facing, @aim.facing())
+
   full_candela = match @output {
     :candela(steady) => steady
     :guide_number(number) => shutter.flash_candela(number)

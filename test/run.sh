@@ -36,3 +36,14 @@ expect_text err 'no such file or folder'
 
 expect_exit 0 "$PROGRAM" --help
 expect_text out usage
+
+# The largest map is a whole PPM: its header, and then three bytes for each pixel.
+expect_exit 0 "$PROGRAM" setup.json --map map.ppm --size 4000
+head -n 3 map.ppm > header
+set -- $(cat header)
+[ "$1 $4" = "P6 255" ]
+[ "$2" -gt 4000 ]
+[ "$3" -gt 4000 ]
+[ "$(wc -c < map.ppm)" -eq $(($(wc -c < header) + 3 * $2 * $3)) ]
+
+expect_exit 2 "$PROGRAM" setup.json --map map.ppm --size 4001
