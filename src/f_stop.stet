@@ -37,12 +37,4 @@ pub fn parse(text: Str) -> Thirds? {
   none
 }
 
-pub proof fn label_reads_back(thirds: Thirds) {
-  claim parse(label(thirds)) == thirds
-
-  if parse(label(thirds)) is some(found) { labels_differ(found, thirds) }
-}
-
-proof fn labels_differ(a: Thirds, b: Thirds) {
-  claim if label(a) == label(b) { a == b } by { cases a }
-}
+pub proof fn label_reads_back(thirds: Thirds) { claim parse(label(thirds)) == thirds }

@@ -75,11 +75,7 @@ pub fn total(sources: [Source], spot: Vec2) -> Lux {
   claim result == sum_in_order(sources, spot)
 
   var sum: Lux = 0.0
-  for at, source in sources {
-    invariant sum == sum_in_order(sources[..at], spot)
-
-    sum += source.lux_at(spot)
-  }
+  for source in sources { sum += source.lux_at(spot) }
 
   sum
 }
