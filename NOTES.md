@@ -21,3 +21,20 @@
 5. Twice the light is one stop more, in the exposure value, the f-stop and the ratio.
 6. An f-stop has its standard label, and the label reads back as the same count of third stops.
 7. The map's color at a spot stands for the f-stop that the report would give there.
+
+## Other rules
+- A light's face glows evenly, with cosine falloff. There are no beam angles, grids, shadows, bounce
+  or ambient light. A strobe's disc is taken as a 12-sided shape of the same area.
+- The exposure value is at the chosen ISO: log2(lux × ISO / 250), as on a flat incident meter.
+- The suggested f-stop is the nearest third, and a tie goes to the smaller aperture.
+- A point with no light has no exposure value, f-stop or ratio. Equally lit points keep their order
+  in the ratios.
+- `--target` says when a light would have to leave its power range, and by how much. It's an error
+  if there's no first point, or no light reaches it.
+- The map's colors run down from its brightest stop, for at most 8 stops, or as far as the marked
+  points need. So the same color can mean another f-stop on another map. Light that's off the scale
+  is "less" or "more" in the legend, and no light is "none".
+- `--map` replaces an existing file, but never the setup file.
+- An unknown field in the setup is refused. So is a number outside these ranges, which keep the
+  arithmetic finite: coordinates within 1,000 m, light sizes from 1 mm to 100 m, a plane of at least
+  1 mm each way, angles within 360 degrees, guide numbers to 10,000, and candela to a billion.
