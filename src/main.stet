@@ -29,7 +29,16 @@ Options is cli.Cli {
 // The ways that a run can fail. Each one holds the message for the user.
 type Failure = bad_setup(Text) | bad_option(Text) | read_failed(Text) | write_failed(Text)
 
+spec fn is_chosen(camera: Camera, options: Options) -> Bool {
+  camera.iso == options.iso and identical(camera.shutter, options.shutter)
+}
+
 fn run(options: Options) {
+  // The report, the power settings and the map are all for the camera that the options describe.
+  claim before report.text(_, used) { is_chosen(used, options) }
+  claim before target.advice(stop, _, used) { is_chosen(used, options) and stop == options.target }
+  claim before light_map.draw(_, used, size) { is_chosen(used, options) and size == options.size }
+
   bytes = io.read(options.setup.path()) catch e { fail Failure.read_failed("{e}") }
   studio = setup.parse(bytes) catch e { fail Failure.bad_setup("{options.setup.text()}: {e}") }
   camera = Camera { iso: options.iso, shutter: options.shutter }

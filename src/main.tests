@@ -3,8 +3,12 @@ import server/scenarios { CommandResult, read_file, read_file_bytes, run_command
 
 const portrait: Str = embed "../examples/portrait.json"
 
+// One steady light, which gives 4,000 lux at the point. That's f/4 at ISO 100 and 1/100 s.
+const lamp: Str = embed "../examples/lamp.json"
+
 fn with_tool(scene: fn()) {
-  scenarios.run(main, autostart: false, files: [("portrait.json", portrait)], scene)
+  files = [("portrait.json", portrait.bytes), ("lamp.json", lamp.bytes)]
+  scenarios.run(main, autostart: false, files: files, scene)
 }
 
 fn refused(exit_code: u8, message: Str) -> CommandResult {
@@ -28,6 +32,28 @@ test "a target adds power settings to the report" with scenarios {
     write_file("away.json", away)
     expect run_command("away.json --target f/8")
       == refused(1, "no power setting meets --target, since no light reaches the first point")
+  })
+}
+
+test "the power for a target follows the ISO and the shutter speed" with scenarios {
+  (camera, power) = each(
+    ("--shutter 1/100", "1/4"),
+    ("--shutter 1/100 --iso 200", "1/8"),
+    ("--shutter 1/25", "1/16"),
+    ("--shutter 1/25 --iso 800", "1/128"),
+  )
+
+  with_tool(() => {
+    expect run_command("lamp.json --target f/8 {camera}").stdout.ends_with("\nlamp   {power}\n")
+  })
+}
+
+test "the map follows the ISO, the shutter speed and the size" with scenarios {
+  camera = Camera { iso: 800, shutter: Shutter.read("1/25") else panic("it's a shutter speed") }
+  expected = light_map.draw(setup.parse(lamp), camera, 120).ppm()
+  with_tool(() => {
+    expect run_command("lamp.json --iso 800 --shutter 1/25 --map a.ppm --size 120").exit_code == 0
+    expect read_file_bytes("a.ppm") == expected
   })
 }
 
