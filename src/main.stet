@@ -39,6 +39,10 @@ fn run(options: Options) {
   claim before target.advice(stop, _, used) { is_chosen(used, options) and stop == options.target }
   claim before light_map.draw(_, used, size) { is_chosen(used, options) and size == options.size }
 
+  // The one file that's written is the map, once it has been found not to be the setup file.
+  claim never uses files except [files.read, io.save]
+  claim before io.save(path, _, _) { io.is_same_file(path, options.setup.path()) returned false }
+
   bytes = io.read(options.setup.path()) catch e { fail Failure.read_failed("{e}") }
   studio = setup.parse(bytes) catch e { fail Failure.bad_setup("{options.setup.text()}: {e}") }
   camera = Camera { iso: options.iso, shutter: options.shutter }

@@ -47,3 +47,19 @@ set -- $(cat header)
 [ "$(wc -c < map.ppm)" -eq $(($(wc -c < header) + 3 * $2 * $3)) ]
 
 expect_exit 2 "$PROGRAM" setup.json --map map.ppm --size 4001
+
+# The setup file is safe under another name too.
+cp setup.json original.json
+ln -s setup.json soft.ppm
+ln setup.json hard.ppm
+for name in soft.ppm hard.ppm; do
+  expect_exit 2 "$PROGRAM" setup.json --map $name --size 100
+  expect_text err 'would overwrite the setup file'
+done
+cmp setup.json original.json
+
+# A report that can't be written isn't a success.
+if [ -w /dev/full ]; then
+  expect_exit 3 sh -c '"$PROGRAM" setup.json > /dev/full'
+  expect_text err 'the report is incomplete'
+fi
