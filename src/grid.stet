@@ -18,6 +18,16 @@ pub type Grid {
 }
 
 pub fn Grid.new(plane: Plane, resolution: Resolution, sources: [Source], camera: Camera) -> Grid {
+  claim identical(result.plane, plane)
+
+  // Each cell has the f-stop that all of the lights give at its middle.
+  claim every row in 0..result.rows {
+    every column in 0..result.columns {
+      result.thirds(column, row)
+        == camera.thirds(illuminance.total(sources, result.spot(column, row)))
+    }
+  }
+
   longer = max(plane.width(), plane.height())
   columns = (plane.width() / longer * F64(resolution)).round().to_int_clamped(1, resolution)
   rows = (plane.height() / longer * F64(resolution)).round().to_int_clamped(1, resolution)

@@ -28,3 +28,10 @@ test "the brightest cell is under the light" {
   expect grid.thirds(199, 99) == -4
   expect grid.extremes() == (-4, 18)
 }
+
+test "a cell adds up every light, however many there are" {
+  source = Source(vec3(0.02, 1.5, 1.0), Aim {}, :strobe(Disc { diameter: 0.01 }), 20_000.0)
+  stops = each(0..=6)
+  expect Grid(wall, 100, List.filled(1 << stops, source), Camera {}).thirds(25, 12)
+    == 18 + 3 * stops
+}
