@@ -4,10 +4,16 @@ import json { Json }
 import math { pi }
 import vectors { vec2, vec3 }
 import extra/space
+import ./checked_math
 
 // Summing a small, distant light cancels most of a float's digits, so these aren't shading's F32s.
 pub type Vec2 = vectors.Vec2<F64>
 pub type Vec3 = vectors.Vec3<F64>
+
+// This is false if there's a NaN.
+pub spec fn is_within(place: Vec3, limit: F64) -> Bool {
+  place.x.abs() <= limit and place.y.abs() <= limit and place.z.abs() <= limit
+}
 
 pub type Coordinate = F64 where -1000.0 <= it <= 1000.0, "must be from -1000 to 1000 meters"
 pub type Length = F64 where 0.001 <= it <= 100.0, "must be from 0.001 to 100 meters"
@@ -19,15 +25,31 @@ pub data Aim { pan: Degrees = 0.0, tilt: Degrees = 0.0 }
 
 // Takes a direction in the light's own frame, where it shines along -z, to one in the studio.
 pub fn Aim.rotation(self) -> space.Mat3<F64> {
-  turn(vec3(0.0, -1.0, 0.0), @pan).times(turn(vec3(1.0, 0.0, 0.0), @tilt))
+  claim is_bounded(result, 100.0)
+
+  panned = turn(vec3(0.0, -1.0, 0.0), @pan)
+  tilted = turn(vec3(1.0, 0.0, 0.0), @tilt)
+  proof product_is_bounded(panned, tilted)
+  panned.times(tilted)
 }
 
 pub fn Aim.facing(self) -> Vec3 { @rotation().apply(vec3(0.0, 0.0, -1.0)) }
 
 // Unlike a quaternion, this is exact at right angles, so a light that's edge-on leaks nothing.
-fn turn(axis: Vec3, degrees: F64) -> space.Mat3<F64> {
-  space.Mat3.from_axis_cos_sin(axis, space.direction_from_degrees(degrees))
+fn turn(axis: Vec3, degrees: Degrees) -> space.Mat3<F64> {
+  space.Mat3.from_axis_cos_sin(axis, checked_math.cos_sin(degrees))
     else panic("an axis has a length")
+}
+
+// The limits are loose, since they only have to show that nothing overflows.
+pub spec fn is_bounded(matrix: space.Mat3<F64>, limit: F64) -> Bool {
+  is_within(matrix.x, limit) and is_within(matrix.y, limit) and is_within(matrix.z, limit)
+}
+
+proof fn product_is_bounded(a: space.Mat3<F64>, b: space.Mat3<F64>) {
+  require is_bounded(a, 5.0), is_bounded(b, 5.0)
+
+  claim is_bounded(a.times(b), 100.0)
 }
 
 // The flat face that a light shines from.
@@ -39,6 +61,8 @@ pub data Disc { diameter: Length }
 pub Shape is Json { tag = :member("type") }
 
 pub fn Shape.area(self) -> F64 {
+  claim 1e-7 <= result <= 1e5
+
   match self {
     :softbox(box) => box.width * box.height
     :strobe(disc) => pi * disc.diameter * disc.diameter / 4.0
@@ -47,6 +71,8 @@ pub fn Shape.area(self) -> F64 {
 
 // Returns the face's corners in order, around its center.
 pub fn Shape.corners(self) -> List<Vec2> {
+  claim every corner in result { corner.x.abs() <= 200.0 and corner.y.abs() <= 200.0 }
+
   match self {
     :softbox(box) => {
       x = box.width / 2.0
@@ -57,7 +83,7 @@ pub fn Shape.corners(self) -> List<Vec2> {
       // A disc is taken as the regular 12-gon of the same area, which is 3 times its radius
       // squared.
       radius = (@area() / 3.0).sqrt()
-      List.filled_by(12, i => space.direction_from_degrees(30.0 * F64(i)) * radius)
+      List.filled_by(12, i => checked_math.cos_sin(30.0 * F64(i)) * radius)
     }
   }
 }

@@ -1,6 +1,6 @@
 // How much light reaches a spot on the subject plane.
 import vectors { vec3 }
-import ./geometry { Aim, Shape, Vec2, Vec3 }
+import ./geometry { Aim, Shape, Vec2, Vec3, is_within }
 
 pub type Lux = F64 where it >= 0.0
 
@@ -11,9 +11,13 @@ pub type Source {
   outline: List<Vec3>,  // The part of the face that's in front of the plane.
   luminance: F64,       // In candela per square meter.
 }
+  // Its numbers are far too small to overflow, and none is a NaN.
+  claim every corner in @outline { is_within(corner, 1e6) }
+  claim 0.0 <= @luminance <= 1e25
 
 // `candela` is the light's intensity straight ahead.
 pub fn Source.new(center: Vec3, aim: Aim, shape: Shape, candela: F64) -> Source {
+  proved require is_within(center, 1000.0), 0.0 <= candela <= 1e16
   claim identical(result.center, center) and identical(result.facing, aim.facing())
 
   rotation = aim.rotation()
@@ -27,8 +31,13 @@ pub fn Source.new(center: Vec3, aim: Aim, shape: Shape, candela: F64) -> Source 
 }
 
 fn part_in_front(polygon: [Vec3]) -> List<Vec3> {
+  proved require every corner in polygon { is_within(corner, 1e5) }
+  claim every corner in result { is_within(corner, 1e6) }
+
   var kept = List<Vec3>()
   for i, from in polygon {
+    invariant every corner in kept { is_within(corner, 1e6) }
+
     to = polygon[(i + 1) % polygon.size]
     if from.z > 0.0 { kept.push(from) }
     if (from.z > 0.0) != (to.z > 0.0) {

@@ -11,7 +11,14 @@ pub data Power { level: Level }
 
 pub const full = Power { level: highest }
 
-pub fn Power.fraction(self) -> F64 { (F64(@level) / 3.0).exp2() }
+// The prover can't follow `exp2`, but it can read a table.
+const fractions = List.filled_by(highest - lowest + 1, i => (F64(lowest + i) / 3.0).exp2())
+
+pub fn Power.fraction(self) -> F64 {
+  claim 0.0 < result <= 1.0
+
+  fractions[@level - lowest]
+}
 
 pub Power is Shown {
   fn text(self) -> Text {

@@ -1,6 +1,7 @@
 // The setup file: the subject plane, the lights and the marked points.
 import json { Json }
 import vectors { vec2, vec3 }
+import ./checked_math
 import ./exposure { Shutter }
 import ./geometry { Aim, Coordinate, Shape, Vec2 }
 import ./illuminance { Source }
@@ -57,6 +58,8 @@ pub fn Light.source(self, shutter: Shutter) -> Source {
 }
 
 pub fn Setup.sources(self, shutter: Shutter) -> List<Source> {
+  claim never panics except [checked_math.library_fault]
+
   @lights.map(light => light.source(shutter))
 }
 

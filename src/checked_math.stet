@@ -1,0 +1,16 @@
+// The library's math functions, whose results the prover can't bound. Here each one is checked
+// against the range that its mathematics gives it, so that proofs can rely on that range. Callers
+// have to prove that their arguments are finite, so only a fault in the library could fail a check.
+import vectors { Vec2 }
+import extra/space
+
+pub fn library_fault() -> never { panic("a math function's result is out of its range") }
+
+// Returns the cosine as x, and the sine as y.
+pub fn cos_sin(degrees: F64) -> Vec2<F64> {
+  proved require degrees.abs() <= 360.0
+  claim result.x.abs() <= 1.0 and result.y.abs() <= 1.0
+
+  found = space.direction_from_degrees(degrees)
+  if found.x.abs() <= 1.0 and found.y.abs() <= 1.0 { found } else { library_fault() }
+}

@@ -1,0 +1,15 @@
+import ./geometry { Degrees }
+
+test "any angle has a cosine and a sine" (degrees: Degrees) {
+  expect cos_sin(degrees).length().is_near(1.0, 1e-15)
+}
+
+// A cosine or a sine could only be rounded past 1 where it's nearly 1.
+test "so does one that's a hair from a quarter turn" {
+  quarter = 90.0 * F64(each(-4..=4))
+  for halvings in 0..1075 {
+    hair = (1.0).ldexp(-halvings)
+    expect cos_sin(min(quarter + hair, 360.0)).length().is_near(1.0, 1e-15)
+    expect cos_sin(max(quarter - hair, -360.0)).length().is_near(1.0, 1e-15)
+  }
+}
