@@ -14,3 +14,11 @@ pub fn cos_sin(degrees: F64) -> Vec2<F64> {
   found = space.direction_from_degrees(degrees)
   if found.x.abs() <= 1.0 and found.y.abs() <= 1.0 { found } else { library_fault() }
 }
+
+pub fn atan2(y: F64, x: F64) -> F64 {
+  proved require y.abs() <= 1e50, x.abs() <= 1e50
+  claim result.abs() <= 3.2
+
+  radians = y.atan2(x)
+  if radians.abs() <= 3.2 { radians } else { library_fault() }
+}

@@ -1,3 +1,4 @@
+import math
 import ./geometry { Degrees }
 
 test "any angle has a cosine and a sine" (degrees: Degrees) {
@@ -12,4 +13,11 @@ test "so does one that's a hair from a quarter turn" {
     expect cos_sin(min(quarter + hair, 360.0)).length().is_near(1.0, 1e-15)
     expect cos_sin(max(quarter - hair, -360.0)).length().is_near(1.0, 1e-15)
   }
+}
+
+test "any finite direction has an angle" {
+  sizes = [0.0, 5e-324, 1e-160, 1.0, 1e50]
+  y = each(sizes) * each(1.0, -1.0)
+  x = each(sizes) * each(1.0, -1.0)
+  expect atan2(y, x).abs() <= math.pi
 }

@@ -19,6 +19,10 @@ pub type Coordinate = F64 where -1000.0 <= it <= 1000.0, "must be from -1000 to 
 pub type Length = F64 where 0.001 <= it <= 100.0, "must be from 0.001 to 100 meters"
 pub type Degrees = F64 where -360.0 <= it <= 360.0, "must be from -360 to 360 degrees"
 
+// A place on the subject plane. The limit is well past the edges of any plane that a setup can
+// have.
+pub type Spot = Vec2 where it.x.abs() <= 1e4 and it.y.abs() <= 1e4
+
 // With no pan or tilt, a light faces the plane squarely. A positive pan swings its beam toward the
 // right of the picture, and a positive tilt then raises it.
 pub data Aim { pan: Degrees = 0.0, tilt: Degrees = 0.0 }

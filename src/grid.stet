@@ -2,18 +2,21 @@
 import parallel
 import vectors { vec2 }
 import ./exposure { Camera }
-import ./geometry { Vec2 }
+import ./geometry { Spot }
 import ./illuminance { Source }
 import ./setup { Plane }
 
-// How many cells there are along the plane's longer side.
-pub type Resolution = Int where 100 <= it <= 4000
+const most_cells = 4000
+
+// How many cells there are along the plane's longer side, and along either side.
+pub type Resolution = Int where 100 <= it <= most_cells
+pub type Cells = Int where 1 <= it <= most_cells
 
 // Column 0 is on the left, and row 0 is at the top.
 pub type Grid {
   pub readonly plane: Plane,
-  pub readonly columns: Int,
-  pub readonly rows: Int,
+  pub readonly columns: Cells,
+  pub readonly rows: Cells,
   readings: List<i16?>,  // Row by row. The logarithm of any float fits, even in thirds.
 }
 
@@ -42,7 +45,10 @@ pub fn Grid.new(plane: Plane, resolution: Resolution, sources: [Source], camera:
 }
 
 // Returns the middle of a cell.
-pub fn Grid.spot(self, column: Int, row: Int) -> Vec2 {
+pub fn Grid.spot(self, column: Int, row: Int) -> Spot {
+  require 0 <= column < @columns, 0 <= row < @rows
+  claim never panics
+
   vec2(
     @plane.left + @plane.width() * (F64(column) + 0.5) / F64(@columns),
     @plane.top - @plane.height() * (F64(row) + 0.5) / F64(@rows),

@@ -1,8 +1,9 @@
 // How much light reaches a spot on the subject plane.
 import vectors { vec3 }
-import ./geometry { Aim, Shape, Vec2, Vec3, is_within }
+import ./checked_math
+import ./geometry { Aim, Shape, Spot, Vec3, is_within }
 
-pub type Lux = F64 where it >= 0.0
+pub type Lux = F64 where 0.0 <= it <= F64.max_value()
 
 // A light, as a flat face that glows evenly on one side.
 pub type Source {
@@ -13,7 +14,7 @@ pub type Source {
 }
   // Its numbers are far too small to overflow, and none is a NaN.
   claim every corner in @outline { is_within(corner, 1e6) }
-  claim 0.0 <= @luminance <= 1e25
+  claim 0.0 <= @luminance <= 1e24
 
 // `candela` is the light's intensity straight ahead.
 pub fn Source.new(center: Vec3, aim: Aim, shape: Shape, candela: F64) -> Source {
@@ -51,12 +52,14 @@ fn part_in_front(polygon: [Vec3]) -> List<Vec3> {
 
 pub fn Source.is_behind_plane(self) -> Bool { @center.z <= 0.0 }
 
-pub fn Source.lux_at(self, spot: Vec2) -> Lux {
+pub fn Source.lux_at(self, spot: Spot) -> Lux {
   // A light behind the plane gives nothing.
   claim if @center.z <= 0.0 { result == 0.0 }
 
   // Nor does one that points away from the spot.
   claim if @facing.dot(vec3(spot.x, spot.y, 0.0) - @center) <= 0.0 { result == 0.0 }
+
+  claim result <= 2e41  // That's loose, but enough to show that `total` can't overflow.
 
   place = vec3(spot.x, spot.y, 0.0)
   if @is_behind_plane() or @facing.dot(place - @center) <= 0.0 { return 0.0 }
@@ -67,29 +70,52 @@ pub fn Source.lux_at(self, spot: Vec2) -> Lux {
 // does that exactly, from the angle that each edge spans as seen from `place`. So unlike a sum over
 // samples, it leaves no hot spots when a softbox is close to the plane.
 fn falloff(outline: [Vec3], place: Vec3) -> F64 {
+  proved require is_within(place, 1e4), every corner in outline { is_within(corner, 1e6) }
+  claim 0.0 <= result <= 1e17
+
   var sum = 0.0
   for i, from in outline {
+    // This holds for any number of edges, since rounding stops a sum that large from growing.
+    invariant sum.abs() <= 1e17
+
     to = outline[(i + 1) % outline.size]
-    normal = (from - place).cross(to - from)
-    length = normal.length()
-    if length > 0.0 {
-      sum += length.atan2((from - place).dot(to - place)) * normal.z / length
-    }
+    sum += edge_term(from, to, place)
   }
 
   sum.abs() / 2.0
 }
 
-pub fn total(sources: [Source], spot: Vec2) -> Lux {
+// The angle that an edge spans as seen from `place`, times the cosine of that angle's tilt.
+fn edge_term(from: Vec3, to: Vec3, place: Vec3) -> F64 {
+  proved require is_within(from, 1e6), is_within(to, 1e6), is_within(place, 1e4)
+  claim result.abs() <= 4.0
+
+  normal = (from - place).cross(to - from)
+  length = normal.length()
+  if length == 0.0 { return 0.0 }
+
+  // The length of a very short normal is rounded coarsely, and may come out less than its z.
+  cosine = (normal.z / length).clamp(-1.0, 1.0)
+  checked_math.atan2(length, (from - place).dot(to - place)) * cosine
+}
+
+pub fn total(sources: [Source], spot: Spot) -> Lux {
   claim result == sum_in_order(sources, spot)
 
+  // No light's part is negative or a NaN, and no number of them overflows.
+  claim never panics except [checked_math.library_fault]
+
   var sum: Lux = 0.0
-  for source in sources { sum += source.lux_at(spot) }
+  for source in sources {
+    invariant sum <= 1e58
+
+    sum += source.lux_at(spot)
+  }
 
   sum
 }
 
-pub spec fn sum_in_order(sources: [Source], spot: Vec2) -> F64 {
+pub spec fn sum_in_order(sources: [Source], spot: Spot) -> F64 {
   claim result >= 0.0
 
   last = sources.last() else return 0.0
@@ -97,10 +123,10 @@ pub spec fn sum_in_order(sources: [Source], spot: Vec2) -> F64 {
 }
 
 // To a proof, this is none where `lux_at` would panic, as it does rather than return a NaN.
-fn known_lux(source: Source, spot: Vec2) -> Lux? { source.lux_at(spot) }
+fn known_lux(source: Source, spot: Spot) -> Lux? { source.lux_at(spot) }
 
 // Wherever in the list a light is added, no spot gets darker, even by a rounding error.
-pub proof fn adding_a_light_never_darkens(fewer: [Source], more: [Source], at: Size, spot: Vec2) {
+pub proof fn adding_a_light_never_darkens(fewer: [Source], more: [Source], at: Size, spot: Spot) {
   require at < more.size, identical(fewer, more[..at] + more[at + 1..])
 
   claim if total(fewer, spot) returns before and total(more, spot) returns after { before <= after }
@@ -108,7 +134,7 @@ pub proof fn adding_a_light_never_darkens(fewer: [Source], more: [Source], at: S
   insertion_never_lowers(fewer, more, at, spot)
 }
 
-proof fn insertion_never_lowers(fewer: [Source], more: [Source], at: Size, spot: Vec2) {
+proof fn insertion_never_lowers(fewer: [Source], more: [Source], at: Size, spot: Spot) {
   require at < more.size, identical(fewer, more[..at] + more[at + 1..])
 
   claim sum_in_order(fewer, spot) <= sum_in_order(more, spot)

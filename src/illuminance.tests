@@ -1,6 +1,6 @@
 import math { pi }
 import vectors { vec2 }
-import ./geometry { Coordinate, Disc, Rectangle }
+import ./geometry { Coordinate, Disc, Rectangle, Vec2 }
 
 const origin = vec2(0.0, 0.0)
 const bulb: Shape = :strobe(Disc { diameter: 0.001 })
@@ -92,6 +92,14 @@ test "no spot gets more light than if the face filled its whole view" (
   most = pi * F64(light.candela) / light.shape.area()
   expect light.source().lux_at(vec2(x, y)) <= most * 1.000001
   expect light.source().lux_at(vec2(light.x, light.y)) <= most * 1.000001
+}
+
+test "a softbox that all but touches the plane lights what's under it with its whole face" {
+  source =
+    Source(vec3(0.0, 0.0, each(1e-9, 1e-100, 1e-162, 5e-324)), Aim {}, softbox(1.0, 1.0), 1.0)
+  expect is_close(source.lux_at(origin), pi, 1e-6)
+  expect is_close(source.lux_at(vec2(0.5, 0.0)), pi / 2.0, 1e-6)
+  expect source.lux_at(vec2(0.6, 0.0)) < 1e-12
 }
 
 test "lights add up" {

@@ -2,7 +2,7 @@
 // between the points.
 import unicode
 import ./exposure { Camera }
-import ./geometry { Vec2 }
+import ./geometry { Spot }
 import ./illuminance { Lux, Source }
 import ./setup { Setup }
 
@@ -55,7 +55,7 @@ fn lux_text(lux: Lux) -> Text {
 }
 
 // Lists the lights that reach a spot, each with its part of the total.
-fn shares(setup: Setup, sources: [Source], spot: Vec2, total: Lux) -> Text {
+fn shares(setup: Setup, sources: [Source], spot: Spot, total: Lux) -> Text {
   var parts = List<Text>()
   for i, light in setup.lights {
     lux = sources[i].lux_at(spot)

@@ -3,7 +3,7 @@ import json { Json }
 import vectors { vec2, vec3 }
 import ./checked_math
 import ./exposure { Shutter }
-import ./geometry { Aim, Coordinate, Shape, Vec2 }
+import ./geometry { Aim, Coordinate, Shape, Spot, Vec2 }
 import ./illuminance { Source }
 import ./power { Power }
 
@@ -26,7 +26,11 @@ pub type Name = Text where not it.is_blank(), "can't be blank"
 
 pub data Point { name: Name, position: [Coordinate; 2] }
 
-pub fn Point.spot(self) -> Vec2 { vec2(@position[0], @position[1]) }
+pub fn Point.spot(self) -> Spot {
+  claim never panics
+
+  vec2(@position[0], @position[1])
+}
 
 pub data Light {
   name: Name,
