@@ -21,3 +21,6 @@ test "any finite direction has an angle" {
   x = each(sizes) * each(1.0, -1.0)
   expect atan2(y, x).abs() <= math.pi
 }
+
+expect log2(5e-324) == -1074.0
+expect log2(F64.max_value()) == 1024.0

@@ -1,4 +1,5 @@
 // What an incident-light meter would make of an illuminance.
+import ./checked_math { log2 }
 import ./f_stop
 import ./illuminance { Lux }
 
@@ -37,14 +38,21 @@ pub Camera is Shown {
 
 // Returns the exposure value at the camera's ISO, or none where there's no light.
 pub fn Camera.exposure_value(self, lux: Lux) -> F64? {
+  claim (result is none) == (lux == 0.0)
+
   if lux == 0.0 { return none }
-  lux.log2() + (F64(@iso) / calibration).log2()
+  prove lux > 0.0
+  prove 0.001 <= F64(@iso) / calibration <= 1e6
+  log2(lux) + log2(F64(@iso) / calibration)
 }
 
 // Returns the nearest f-stop in third stops from f/1, whether or not it has a label, or none where
 // there's no light.
 pub fn Camera.thirds(self, lux: Lux) -> Int? {
-  stops = (try @exposure_value(lux)) + @shutter.seconds.log2()
+  claim (result is none) == (lux == 0.0)
+  claim if result is some(thirds) { thirds.abs() <= 10_000 }
+
+  stops = (try @exposure_value(lux)) + log2(@shutter.seconds)
   (3.0 * stops).round_half_ceiling().to_int() else panic("an illuminance is finite")
 }
 
@@ -59,7 +67,7 @@ pub fn Camera.suggestion(self, lux: Lux) -> Text {
 // Returns how many stops brighter `a` is than `b`, or none if either has no light.
 pub fn stops_between(a: Lux, b: Lux) -> F64? {
   if a == 0.0 or b == 0.0 { return none }
-  a.log2() - b.log2()
+  log2(a) - log2(b)
 }
 
 // Returns the steady intensity that exposes a picture as a flash does while the shutter is open.

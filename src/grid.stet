@@ -1,6 +1,7 @@
 // The subject plane, cut into cells that are each metered at their middle.
 import parallel
 import vectors { vec2 }
+import ./checked_math
 import ./exposure { Camera }
 import ./geometry { Spot }
 import ./illuminance { Source }
@@ -36,12 +37,16 @@ pub fn Grid.new(plane: Plane, resolution: Resolution, sources: [Source], camera:
   rows = (plane.height() / longer * F64(resolution)).round().to_int_clamped(1, resolution)
 
   var grid = Grid { plane, columns, rows, readings: [] }
-  grid.readings = parallel.filled_by(columns * rows, cell => {
-    lux = illuminance.total(sources, grid.spot(cell % columns, cell / columns))
-    camera.thirds(lux).map(thirds => i16(thirds))
-  })
-
+  grid.readings = parallel.filled_by(columns * rows, cell => grid.meter(cell, sources, camera))
   grid
+}
+
+fn Grid.meter(self, cell: Int, sources: [Source], camera: Camera) -> i16? {
+  proved require 0 <= cell < @columns * @rows
+  claim never panics except [checked_math.library_fault]
+
+  lux = illuminance.total(sources, @spot(cell % @columns, cell / @columns))
+  camera.thirds(lux).map(thirds => i16(thirds))
 }
 
 // Returns the middle of a cell.
