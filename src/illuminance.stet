@@ -125,11 +125,23 @@ pub spec fn sum_in_order(sources: [Source], spot: Spot) -> F64 {
 // To a proof, this is none where `lux_at` would panic, as it does rather than return a NaN.
 fn known_lux(source: Source, spot: Spot) -> Lux? { source.lux_at(spot) }
 
+// Whether a light is in front of the plane, and doesn't face away from the spot.
+pub spec fn Source.may_reach(self, spot: Spot) -> Bool {
+  not (@center.z <= 0.0 or @facing.dot(vec3(spot.x, spot.y, 0.0) - @center) <= 0.0)
+}
+
 // Wherever in the list a light is added, no spot gets darker, even by a rounding error.
 pub proof fn adding_a_light_never_darkens(fewer: [Source], more: [Source], at: Size, spot: Spot) {
   require at < more.size, identical(fewer, more[..at] + more[at + 1..])
 
   claim if total(fewer, spot) returns before and total(more, spot) returns after { before <= after }
+
+  // A light that can't reach the spot doesn't change its total at all.
+  claim if total(fewer, spot) returns before and total(more, spot) returns after {
+    before == after or more[at].may_reach(spot)
+  }
+
+  prove more[at].may_reach(spot) or (known_lux(more[at], spot) else 0.0) == 0.0
 
   insertion_never_lowers(fewer, more, at, spot)
 }
@@ -138,9 +150,13 @@ proof fn insertion_never_lowers(fewer: [Source], more: [Source], at: Size, spot:
   require at < more.size, identical(fewer, more[..at] + more[at + 1..])
 
   claim sum_in_order(fewer, spot) <= sum_in_order(more, spot)
+  claim if (known_lux(more[at], spot) else 0.0) == 0.0 {
+    sum_in_order(fewer, spot) == sum_in_order(more, spot)
+  }
 
   if at == fewer.size {
     prove identical(more[..more.size - 1], fewer)
+    zero_changes_nothing(sum_in_order(fewer, spot), known_lux(more[at], spot) else 0.0)
   } else {
     last = fewer.size - 1
     prove identical(more[last + 1], fewer[last])
@@ -157,4 +173,11 @@ proof fn rounding_keeps_order(less: F64, more: F64, added: F64) {
   require 0.0 <= less <= more, added >= 0.0
 
   claim less + added <= more + added
+  claim if less == more { less + added == more + added }
+}
+
+proof fn zero_changes_nothing(sum: F64, added: F64) {
+  require sum >= 0.0
+
+  claim if added == 0.0 { sum == sum + added }
 }

@@ -4,7 +4,7 @@ import vectors { vec2, vec3 }
 import ./checked_math
 import ./exposure { Shutter }
 import ./geometry { Aim, Coordinate, Shape, Spot, Vec2 }
-import ./illuminance { Source }
+import ./illuminance { Lux, Source }
 import ./power { Power }
 
 pub data Setup { plane: Plane, lights: List<Light>, points: List<Point> = [] }
@@ -62,9 +62,50 @@ pub fn Light.source(self, shutter: Shutter) -> Source {
 }
 
 pub fn Setup.sources(self, shutter: Shutter) -> List<Source> {
+  claim result.size == @lights.size
+  claim every i, light in @lights { identical(result[i], light.source(shutter)) }
   claim never panics except [checked_math.library_fault]
 
   @lights.map(light => light.source(shutter))
+}
+
+// Returns the light from the whole setup. To meter many spots, work out its `sources` just once.
+pub fn Setup.lux_at(self, spot: Spot, shutter: Shutter) -> Lux {
+  // So no setup that's accepted can make a NaN, a negative amount of light or an infinite one.
+  claim never panics except [checked_math.library_fault]
+
+  illuminance.total(@sources(shutter), spot)
+}
+
+// Whether `more` has the lights of `fewer`, and one other at the index `at`.
+pub spec fn adds_a_light(fewer: Setup, more: Setup, at: Size) -> Bool {
+  at < more.lights.size and identical(fewer.lights, more.lights[..at] + more.lights[at + 1..])
+}
+
+// Wherever in a setup's list a light is added, no spot gets darker, even by a rounding error.
+pub proof fn adding_a_light_never_darkens(
+  fewer: Setup,
+  more: Setup,
+  at: Size,
+  shutter: Shutter,
+  spot: Spot,
+) {
+  require adds_a_light(fewer, more, at)
+
+  claim if fewer.lux_at(spot, shutter) returns before and more.lux_at(spot, shutter) returns after {
+    before <= after
+  }
+
+  // If it's behind the plane, or faces away from the spot, the total there doesn't change at all.
+  claim if fewer.lux_at(spot, shutter) returns before and more.lux_at(spot, shutter) returns after {
+    if more.lights[at].source(shutter) returns added { before == after or added.may_reach(spot) }
+  }
+
+  if fewer.sources(shutter) returns before and more.sources(shutter) returns after {
+    prove every i in 0..at { identical(before[i], after[i]) }
+    prove every i in at..before.size { identical(before[i], after[i + 1]) }
+    illuminance.adding_a_light_never_darkens(before, after, at, spot)
+  }
 }
 
 // A misspelled field is refused, since skipping it would plan for some other light.

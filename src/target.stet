@@ -2,7 +2,6 @@
 import unicode
 import ./exposure { Camera }
 import ./f_stop { Thirds }
-import ./illuminance
 import ./power { Level, Power }
 import ./setup { Setup }
 
@@ -26,7 +25,7 @@ pub table Unreachable | message: Str {
 // Returns by how many third stops to raise every light. Moving them together keeps the ratios.
 fn shift_for(target: Target, setup: Setup, camera: Camera) -> Int {
   point = setup.points.first() else fail Unreachable.no_point
-  lux = illuminance.total(setup.sources(camera.shutter), point.spot())
+  lux = setup.lux_at(point.spot(), camera.shutter)
   metered = camera.thirds(lux) else fail Unreachable.no_light
   target.thirds - metered
 }

@@ -20,7 +20,7 @@ test "with the advised settings, the point meters at the target" {
     light.power = Power.read(lines[i + 1].cut_last(' ').1 else "") else panic("it's in range")
   }
 
-  lux = illuminance.total(studio.sources(exposure.usual_shutter), studio.points[0].spot())
+  lux = studio.lux_at(studio.points[0].spot(), exposure.usual_shutter)
   expect Camera {}.suggestion(lux) == "{wanted}"
 }
 
