@@ -25,7 +25,7 @@ pub fn atan2(y: F64, x: F64) -> F64 {
 
 pub fn log2(number: F64) -> F64 {
   proved require number > 0.0, number <= F64.max_value()
-  claim result.abs() <= 1100.0
+  claim identical(result, number.log2()) and result.abs() <= 1100.0
 
   exponent = number.log2()
   if exponent.abs() <= 1100.0 { exponent } else { library_fault() }

@@ -52,8 +52,59 @@ pub fn Camera.thirds(self, lux: Lux) -> Int? {
   claim (result is none) == (lux == 0.0)
   claim if result is some(thirds) { thirds.abs() <= 10_000 }
 
-  stops = (try @exposure_value(lux)) + log2(@shutter.seconds)
+  nearest_third((try @exposure_value(lux)) + log2(@shutter.seconds))
+}
+
+fn nearest_third(stops: F64) -> Int {
   (3.0 * stops).round_half_ceiling().to_int() else panic("an illuminance is finite")
+}
+
+// Whether the reading `a` is no brighter than `b`.
+pub spec fn is_in_order(a: Int?, b: Int?) -> Bool {
+  dimmer = a else return true
+  b is some(brighter) and dimmer <= brighter
+}
+
+// Whether `log2` keeps two amounts of light in their order. The prover can't follow `log2`.
+pub spec fn log2_keeps_order(less: Lux, more: Lux) -> Bool {
+  less == 0.0 or less.log2() <= more.log2()
+}
+
+pub proof fn more_light_never_reads_lower(camera: Camera, less: Lux, more: Lux) {
+  require less <= more
+
+  claim if camera.thirds(less) returns a and camera.thirds(more) returns b {
+    if log2_keeps_order(less, more) { is_in_order(a, b) }
+  }
+
+  rounding_keeps_order(
+    less.log2(),
+    more.log2(),
+    (F64(camera.iso) / calibration).log2(),
+    camera.shutter.seconds.log2(),
+  )
+}
+
+proof fn rounding_keeps_order(less: F64, more: F64, iso: F64, seconds: F64) {
+  claim if -1100.0 <= less <= more <= 1100.0 and iso.abs() <= 1100.0 and seconds.abs() <= 1100.0 {
+    nearest_third(less + iso + seconds) <= nearest_third(more + iso + seconds)
+  }
+
+  if -1100.0 <= less <= more <= 1100.0 and iso.abs() <= 1100.0 and seconds.abs() <= 1100.0 {
+    prove less + iso <= more + iso
+    prove less + iso + seconds <= more + iso + seconds
+    nearest_third_keeps_order(less + iso + seconds, more + iso + seconds)
+  }
+}
+
+proof fn nearest_third_keeps_order(less: F64, more: F64) {
+  require -4000.0 <= less <= more <= 4000.0
+
+  claim nearest_third(less) <= nearest_third(more)
+
+  prove 3.0 * less <= 3.0 * more
+  prove (3.0 * less).round_half_ceiling() <= (3.0 * more).round_half_ceiling()
+  prove F64(nearest_third(less)) <= F64(nearest_third(more))
 }
 
 // Returns the f-stop's label, or says why there isn't one.

@@ -57,3 +57,17 @@ test "a shutter speed is a fraction or a number of seconds" {
   expect Shutter.read(each("", "0", "1/0", "0/0", "-1", "-1/-2", "1/", "1/2/3", "1e99", "nan"))
     is none
 }
+
+// Rounding in `log2` could only put two readings out of order where one third meets the next.
+test "no step to the next float lowers the reading, around the edge of any third" {
+  camera = Camera { iso: each(100, 640), shutter: shutter(each("1/125", "2")) }
+  for thirds in -90..=90 {
+    edge = ((F64(thirds) - 0.5) / 3.0).exp2() * 250.0 / F64(camera.iso) / camera.shutter.seconds
+    readings = List.filled_by(400, i => {
+      camera.thirds(F64.from_bits(edge.bits() - 200 + u64(i))) else panic("there's light")
+    })
+
+    expect readings.is_sorted()
+    expect readings.first() == thirds - 1 and readings.last() == thirds
+  }
+}

@@ -5,7 +5,7 @@ import ./checked_math
 import ./exposure { Camera }
 import ./geometry { Spot }
 import ./illuminance { Source }
-import ./setup { Plane }
+import ./setup { Plane, Setup }
 
 const most_cells = 4000
 
@@ -19,6 +19,19 @@ pub type Grid {
   pub readonly columns: Cells,
   pub readonly rows: Cells,
   readings: List<i16?>,  // Row by row. The logarithm of any float fits, even in thirds.
+}
+
+pub fn Grid.of(studio: Setup, resolution: Resolution, camera: Camera) -> Grid {
+  // Each cell has the f-stop that the setup gives at its middle.
+  claim every row in 0..result.rows {
+    every column in 0..result.columns {
+      if studio.lux_at(result.spot(column, row), camera.shutter) returns lux {
+        result.thirds(column, row) == camera.thirds(lux)
+      }
+    }
+  }
+
+  Grid(studio.plane, resolution, studio.sources(camera.shutter), camera)
 }
 
 pub fn Grid.new(plane: Plane, resolution: Resolution, sources: [Source], camera: Camera) -> Grid {
@@ -80,4 +93,41 @@ pub fn Grid.thirds(self, column: Int, row: Int) -> Int? {
 pub fn Grid.extremes(self) -> (Int, Int)? {
   lit = @readings.filter_map(reading => reading)
   (Int(try lit.min()), Int(try lit.max()))
+}
+
+// Adding a light to a setup never lowers the light that's metered for a cell of its map. So it
+// never lowers the cell's f-stop, as long as `log2` keeps the two amounts in order.
+pub fn adding_a_light_never_darkens_a_cell(
+  fewer: Setup,
+  more: Setup,
+  at: Size,
+  resolution: Resolution,
+  camera: Camera,
+  column: Size,
+  row: Size,
+) -> ProofOnly<Bool> {
+  proved require setup.adds_a_light(fewer, more, at), identical(fewer.plane, more.plane)
+  claim result
+
+  before = Grid.of(fewer, resolution, camera)
+  after = Grid.of(more, resolution, camera)
+  if after.columns != before.columns or after.rows != before.rows { return proof_only(false) }
+  if column >= before.columns or row >= before.rows { return proof_only(true) }
+
+  spot = before.spot(column, row)
+  prove identical(after.spot(column, row), spot)
+  old_lux = fewer.lux_at(spot, camera.shutter)
+  new_lux = more.lux_at(spot, camera.shutter)
+  proof setup.adding_a_light_never_darkens(fewer, more, at, camera.shutter, spot)
+
+  (old_reading, new_reading) = (camera.thirds(old_lux), camera.thirds(new_lux))
+  (old_cell, new_cell) = (before.thirds(column, row), after.thirds(column, row))
+  prove old_cell == old_reading and new_cell == new_reading
+  proof exposure.more_light_never_reads_lower(camera, old_lux, new_lux)
+  proof_only(
+    old_lux <= new_lux
+      and if exposure.log2_keeps_order(old_lux, new_lux) {
+        exposure.is_in_order(old_cell, new_cell)
+      }
+  )
 }

@@ -5,7 +5,6 @@ import ./bands { Scale }
 import ./exposure { Camera }
 import ./font { Font }
 import ./grid { Grid, Resolution }
-import ./illuminance { Source }
 import ./legend
 import ./picture { Picture }
 import ./ruler { Tick }
@@ -37,12 +36,11 @@ fn frame_for(plane: Plane, resolution: Resolution) -> Frame {
 }
 
 pub fn draw(setup: Setup, camera: Camera, resolution: Resolution) -> Picture {
-  sources = setup.sources(camera.shutter)
-  grid = Grid(setup.plane, resolution, sources, camera)
+  grid = Grid.of(setup, resolution, camera)
 
   // If no cell has light, any scale will do.
   (dimmest, brightest) = grid.extremes() else (0, 0)
-  scale = Scale.covering(dimmest, brightest, marked_readings(setup, sources, camera))
+  scale = Scale.covering(dimmest, brightest, marked_readings(setup, camera))
   key = legend.rows(scale, dimmest, brightest)
 
   frame = frame_for(setup.plane, resolution)
@@ -62,8 +60,8 @@ pub fn draw(setup: Setup, camera: Camera, resolution: Resolution) -> Picture {
   picture
 }
 
-fn marked_readings(setup: Setup, sources: [Source], camera: Camera) -> List<Int> {
-  setup.points.filter_map(point => camera.thirds(illuminance.total(sources, point.spot())))
+fn marked_readings(setup: Setup, camera: Camera) -> List<Int> {
+  setup.points.filter_map(point => camera.thirds(setup.lux_at(point.spot(), camera.shutter)))
 }
 
 fn draw_cells(edit picture: Picture, frame: Frame, grid: Grid, scale: Scale) {

@@ -1,5 +1,6 @@
 import shading { Rgb }
 import vectors { vec2 }
+import ./illuminance
 
 const portrait: [u8] = embed "../examples/portrait.json"
 
