@@ -30,6 +30,16 @@ fn nearest_stop(thirds: Int) -> Int { thirds.clamp(f_stop.widest, f_stop.narrowe
 pub type Band = unlit | under | stop(Stop) | over
 
 pub fn Scale.band(self, reading: Int?) -> Band {
+  claim (result is :unlit) == (reading is none)
+  claim if reading is some(thirds) {
+    match result {
+      :unlit => false
+      :under => thirds < 3 * @dimmest
+      :stop(stop) => @dimmest <= stop <= @brightest and 3 * stop <= thirds < 3 * stop + 3
+      :over => thirds >= 3 * @brightest + 3
+    }
+  }
+
   thirds = reading else return :unlit
   stop = thirds.floor_div(3)
   if stop < @dimmest { :under } else if stop > @brightest { :over } else { :stop(stop) }

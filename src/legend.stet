@@ -1,6 +1,6 @@
 // The key to the map's colors, with a row for each band.
 import shading { Rgb }
-import ./bands { Scale }
+import ./bands { Scale, Stop }
 import ./f_stop
 import ./font { Font }
 import ./picture { Picture }
@@ -8,8 +8,19 @@ import ./picture { Picture }
 // A row has a swatch for each third of its stop, from the whole stop on the left.
 pub data Row { label: Text, swatches: List<Rgb> }
 
+pub spec fn Row.is_key_to(self, stop: Stop, scale: Scale) -> Bool {
+  @label == f_stop.label(3 * stop)
+    and @swatches.size == 3
+    and every third in 0..3 { identical(@swatches[third], scale.color(3 * stop + third)) }
+}
+
 // Lists the bands from brightest to dimmest, with those off the scale if the map has any.
 pub fn rows(scale: Scale, dimmest: Int, brightest: Int) -> List<Row> {
+  // Each stop on the scale has a row, with that stop's label and the colors of its thirds.
+  claim every stop in scale.dimmest..scale.brightest + 1 {
+    any row in result { row.is_key_to(stop, scale) }
+  }
+
   var listed = List<Row>()
   if scale.band(brightest) is :over { listed.push(plain_row("more", scale.color(brightest))) }
   for stop in reverse scale.dimmest..scale.brightest + 1 {
