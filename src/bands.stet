@@ -8,12 +8,20 @@ pub type Stop = Int where f_stop.widest / 3 <= it <= f_stop.narrowest / 3
 // The stops that get a hue.
 pub data Scale { dimmest: Stop, brightest: Stop } where dimmest <= brightest
 
+// Whether a reading gets a hue, if it has an f-stop at all.
+pub spec fn Scale.shows(self, thirds: Int) -> Bool {
+  if f_stop.widest <= thirds <= f_stop.narrowest { 3 * @dimmest <= thirds < 3 * @brightest + 3 }
+}
+
 // Light that grazes the plane fades through any number of stops, so the scale has to end somewhere.
 const usual_stops = 8
 
 // Runs down from the brightest reading, and further than usual if a marked point needs that.
 // Readings are in third stops.
 pub fn Scale.covering(dimmest: Int, brightest: Int, marked: [Int]) -> Scale {
+  claim result.shows(brightest)
+  claim every thirds in marked { result.shows(thirds) }
+
   var high = nearest_stop(brightest)
   var low = max(nearest_stop(min(dimmest, brightest)), high - (usual_stops - 1))
   for thirds in marked {

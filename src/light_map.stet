@@ -36,6 +36,17 @@ fn frame_for(plane: Plane, resolution: Resolution) -> Frame {
 }
 
 pub fn draw(setup: Setup, camera: Camera, resolution: Resolution) -> Picture {
+  // The cells and the legend share one scale, and every marked point's f-stop is on it.
+  claim before draw_cells(_, _, _, used) {
+    any legend.rows(keyed, _, _) returned _ { keyed == used }
+  }
+
+  claim before draw_cells(_, _, _, used) {
+    every point in setup.points {
+      if reading_at(point, setup, camera) is some(thirds) { used.shows(thirds) }
+    }
+  }
+
   grid = Grid.of(setup, resolution, camera)
 
   // If no cell has light, any scale will do.
@@ -61,7 +72,15 @@ pub fn draw(setup: Setup, camera: Camera, resolution: Resolution) -> Picture {
 }
 
 fn marked_readings(setup: Setup, camera: Camera) -> List<Int> {
-  setup.points.filter_map(point => camera.thirds(setup.lux_at(point.spot(), camera.shutter)))
+  claim every point in setup.points {
+    if reading_at(point, setup, camera) is some(thirds) { result.has(thirds) }
+  }
+
+  setup.points.filter_map(point => reading_at(point, setup, camera))
+}
+
+fn reading_at(point: Point, setup: Setup, camera: Camera) -> Int? {
+  camera.thirds(setup.lux_at(point.spot(), camera.shutter))
 }
 
 fn draw_cells(edit picture: Picture, frame: Frame, grid: Grid, scale: Scale) {

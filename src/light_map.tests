@@ -1,10 +1,12 @@
-import shading { Rgb }
 import vectors { vec2 }
+import ./f_stop
+import ./geometry
 import ./illuminance
+import ./reading { channels, text_at }
+import ./report
 
 const portrait: [u8] = embed "../examples/portrait.json"
-
-fn channels(color: Rgb) -> List<u8> { copy color.opaque().to_packed().le_bytes()[..3] }
+const lamp: [u8] = embed "../examples/lamp.json"
 
 test "each pixel has the color of the f-stop at its place, or is on a contour" {
   studio = Setup { ..setup.parse(portrait), points: [] }
@@ -64,4 +66,88 @@ test "any setup can be drawn" (plane: Plane, lights: [setup.Light; 2], iso: expo
   corner = Point { name: "corner", position: [plane.right, plane.bottom] }
   picture = draw(Setup { plane, lights, points: [corner] }, Camera { iso }, 100)
   expect max(picture.width, picture.height) > 100
+}
+
+// Returns what each color means by the legend in a map that's 100 cells wide.
+fn key_in(picture: Picture, frame: Frame) -> Map<List<u8>, Text> {
+  left = frame.left + 112
+  var key = Map<List<u8>, Text>()
+  for top in frame.top..picture.height - 10 by 13 {
+    label = text_at(picture, left + 34, top + 1, frame.font, ink)
+    if label.is_empty() { break }
+    for third, suffix in ["", "+1/3", "+2/3"] {
+      meaning = if label.starts_with("f/") { "{label}{suffix}" } else { label }
+      key[copy picture.pixel(left + 10 * third + 5, top + 5)] = meaning
+    }
+  }
+
+  key
+}
+
+// The example, with each light in three places and one of them edge-on, so that some of the plane
+// has no light and some is off the scale.
+fn crowded() -> Setup {
+  var studio = Setup { ..setup.parse(portrait), points: [] }
+  studio.lights = studio.lights.flat_map(light => [0.0, 0.2, 0.4].map(shift => setup.Light {
+    ..light,
+    position: [light.position[0] / 2.0 + shift, light.position[1], light.position[2]],
+    aim: geometry.Aim { pan: 90.0 },
+  }))
+
+  studio
+}
+
+test "each cell's color, looked up in the legend, is the f-stop that the report gives there" {
+  studio = each(Setup { ..setup.parse(portrait), points: [] }, crowded())
+  camera = Camera { iso: each(1, 400, 1_000_000) }
+  picture = draw(studio, camera, 100)
+  frame = frame_for(studio.plane, 100)
+  key = key_in(picture, frame)
+  stops = key.values().filter_map(meaning => f_stop.parse(meaning))
+  (lowest, highest) =
+    (stops.min() else panic("it has stops"), stops.max() else panic("it has stops"))
+
+  // The plane is 3 by 2.2 meters, so it has 100 columns and 73 rows.
+  var looked_up = 0
+  for y in 0..73 by 6 {
+    for x in 0..100 by 7 {
+      // A contour line's colors aren't in the legend.
+      meaning = key.get(picture.pixel(frame.left + x, frame.top + y)) else continue
+      looked_up += 1
+      position: [geometry.Coordinate; 2] = [
+        -1.485 + 0.03 * F64(x),
+        2.4 - 2.2 * (F64(y) + 0.5) / 73.0,
+      ]
+      marked = Setup { ..studio, points: [Point { name: "here", position }] }
+      thirds = camera.thirds(marked.lux_at(marked.points[0].spot(), camera.shutter))
+      match meaning {
+        "none" => expect thirds is none
+        "less" => expect thirds is some(dim) and dim < lowest
+        "more" => expect thirds is some(bright) and bright > highest
+        else => expect report.text(marked, camera).contains(" {meaning} ")
+      }
+    }
+  }
+
+  expect looked_up >= 130  // Of 195.
+}
+
+// At 3 m from the spot under the lamp, the distance and the cosines cost 6.6 stops, and at 7 m they
+// cost 11.3.
+test "the legend runs down to a marked point that's past the usual 8 stops" {
+  (x, dimmest) = each((3.0, "f/2.8"), (7.0, "f/0.7"))
+  studio = Setup {
+    ..setup.parse(lamp),
+    plane: Plane { left: -0.05, right: 9.95, bottom: -0.05, top: 4.95 },
+    points: [
+      Point { name: "near", position: [0.0, 0.0] },
+      Point { name: "far", position: [x, 0.0] },
+    ],
+  }
+
+  picture = draw(studio, Camera { iso: 10_000 }, 100)
+  labels =
+    key_in(picture, frame_for(studio.plane, 100)).values().filter(label => not label.has('+'))
+  expect labels[0] == "f/32"
+  expect labels.last_items(3) == [dimmest, "less", "none"]
 }
