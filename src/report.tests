@@ -1,5 +1,9 @@
+import ./f_stop
 import ./geometry { Aim, Disc }
+import ./power { Level, Power }
 import ./setup { Light, Plane, Point }
+
+const portrait: [u8] = embed "../examples/portrait.json"
 
 // A small steady light, one meter from the plane unless it's told otherwise.
 fn lamp(name: Str, candela: F64, z: F64 = 1.0, pan: F64 = 0.0) -> Light {
@@ -37,6 +41,29 @@ test "each point is metered, and each light's part is shown" {
     """
 }
 
+// A separate sum over 250,000 patches of each light gives the same lux and the same parts.
+test "the example has the report that README.md shows" {
+  expect text(setup.parse(portrait), Camera {}) == """
+    ISO 100, 1/125 s
+
+    light   power     aimed at
+    key     1/8       0.03, 1.61
+    fill    1/32+1/3  -0.02, 1.50
+    accent  1/128     0.97, 0.71
+
+    #  point          lux    EV  f-stop     lit by
+    1  left cheek   17249  12.8  f/5.6+2/3  key 91%, fill 8%, accent <1%
+    2  right cheek  13680  12.4  f/5.6+1/3  key 87%, fill 11%, accent 2%
+    3  background    4327  10.8  f/2.8+2/3  key 53%, fill 43%, accent 5%
+
+    brighter     dimmer       stops  ratio
+    left cheek   right cheek    0.3  1.3:1
+    left cheek   background     2.0  4.0:1
+    right cheek  background     1.7  3.2:1
+
+    """
+}
+
 test "a point with no light has no exposure value" {
   expect text(studio([lamp("key", 1000.0, pan: 90.0)], [-1.0]), Camera {}) == """
     ISO 100, 1/125 s
@@ -62,6 +89,14 @@ test "every pair of points has a ratio, with the brighter one first" {
     """)
 }
 
+test "points swap places for a slight difference, but not for a rounding error" {
+  lights = [lamp("key", 1000.0)]
+  expect text(studio(lights, [0.001, 0.0]), Camera {})
+    .ends_with("\nb         a         0.0  1.0:1\n")
+  expect text(studio(lights, [1.0 + 1e-12, 1.0]), Camera {})
+    .ends_with("\na         b         0.0  1.0:1\n")
+}
+
 test "there's no ratio to a point with no light" {
   expect text(studio([lamp("key", 1000.0, pan: 90.0)], [-1.0, 1.0]), Camera {})
     .ends_with("b         a           -      -\n")
@@ -81,3 +116,83 @@ expect lux_text(0.001) == "<0.01"
 expect lux_text(2.5) == "2.50"
 expect fixed(-0.04, 1) == "0.0"
 expect fixed(-0.06, 1) == "-0.1"
+
+// A light that's small enough to take as a point, at whole meters and at whole steps of 20 degrees.
+data Bulb { x: Meters, y: Meters, z: Meters, pan: Steps, tilt: Steps, is_flash: Bool, level: Level }
+
+type Meters = Int where -3 <= it <= 3
+type Steps = Int where -9 <= it <= 9
+
+fn Bulb.light(self) -> Light {
+  Light {
+    name: "bulb",
+    position: [F64(@x), F64(@y), F64(@z)],
+    aim: Aim { pan: 20.0 * F64(@pan), tilt: 20.0 * F64(@tilt) },
+    shape: :strobe(Disc { diameter: 0.001 }),
+    output: if @is_flash { :guide_number(20.0) } else { :candela(50_000.0) },
+    power: Power { level: @level },
+  }
+}
+
+// The spec's own formula, which uses none of the program's code.
+fn Bulb.lux(self, x: F64, seconds: F64) -> F64 {
+  (pan, tilt) = ((20.0 * F64(@pan)).to_radians(), (20.0 * F64(@tilt)).to_radians())
+  (dx, dy, dz) = (x - F64(@x), -F64(@y), -F64(@z))
+  distance = (dx * dx + dy * dy + dz * dz).sqrt()
+  if @z <= 0 { return 0.0 }
+
+  cos_at_light = ((dx * pan.sin() - dz * pan.cos()) * tilt.cos() + dy * tilt.sin()) / distance
+  cos_at_surface = -dz / distance
+  candela = if @is_flash { 20.0 * 20.0 * 2.5 / seconds } else { 50_000.0 }
+  fraction = (2.0).pow(F64(@level) / 3.0)
+  candela * fraction * max(cos_at_light, 0.0) * cos_at_surface / (distance * distance)
+}
+
+// Returns the words in each row of one of a report's tables, after its heading.
+fn cells(report: Str, table_index: Int) -> List<List<Text>> {
+  section = report.split_text("\n\n").get(table_index + 1) else panic("the table is there")
+  section.lines()[1..].map(line => line.words().map(word => "{word}"))
+}
+
+// Whether a cell shows a number, rounded to the nearest `step`.
+fn shows(cell: Str, number: F64, step: F64) -> Bool {
+  cell.to_float() is some(shown)
+    and (shown - number).abs() <= step / 2.0 + 1e-3 * step + 1e-5 * number.abs()
+}
+
+test "the report agrees with a plain sum of point lights" (
+  bulbs: List<Bulb>,
+  iso: exposure.Iso,
+  is_slow: Bool,
+) {
+  // This one reaches every point, so that each has an exposure value.
+  all = bulbs + [Bulb { x: 0, y: 1, z: 3, pan: 0, tilt: 0, is_flash: false, level: 0 }]
+  (spelling, seconds) = if is_slow { ("2", 2.0) } else { ("1/200", 0.005) }
+  camera = Camera { iso, shutter: exposure.Shutter.read(spelling) else panic("it's a speed") }
+  xs = [0.3, -2.0, 1.1, 2.6]
+  report = text(studio(all.map(bulb => bulb.light()), xs), camera)
+  luxes = xs.map(x => all.sum(bulb => bulb.lux(x, seconds)))
+
+  points = cells(report, 1)
+  expect points.map(row => "{row[0]}{row[1]}") == ["1a", "2b", "3c", "4d"]
+  for i, row in points {
+    expect shows(row[2], luxes[i], 1.0)
+    expect shows(row[3], (luxes[i] * F64(iso) / 250.0).log2(), 0.1)
+    squared = luxes[i] * F64(iso) * seconds / 250.0
+    if f_stop.parse(row[4]) is some(thirds) {
+      expect shows("{thirds}", 3.0 * squared.log2(), 1.0)
+    } else {
+      expect "{row[4]} {row[5]}" == if squared < 1.0 { "too dark" } else { "too bright" }
+      expect not (-6.499 < 3.0 * squared.log2() < 50.499)
+    }
+  }
+
+  ratios = cells(report, 2)
+  expect ratios.map(row => row[..2].sorted().join("")) == ["ab", "ac", "ad", "bc", "bd", "cd"]
+  for row in ratios {
+    ratio = luxes[row[0][0] - 'a'] / luxes[row[1][0] - 'a']
+    expect ratio > 0.9999
+    expect shows(row[2], ratio.log2(), 0.1)
+    expect shows(row[3].trim_suffix(":1"), ratio, 0.1)
+  }
+}
