@@ -28,7 +28,7 @@
 - The exposure value is at the chosen ISO: log2(lux × ISO / 250), as on a flat incident meter.
 - The suggested f-stop is the nearest third, and a tie goes to the smaller aperture.
 - A point with no light has no exposure value, f-stop or ratio. Equally lit points keep their order
-  in the ratios.
+  in the ratios. A ratio of more than 1,024 stops is given in stops alone.
 - `--target` says when a light would have to leave its power range, and by how much. It's an error
   if there's no first point, or no light reaches it.
 - The map's colors run down from its brightest stop, for at most 8 stops, or as far as the marked

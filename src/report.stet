@@ -85,7 +85,8 @@ fn ratios_table(setup: Setup, sources: [Source]) -> Text {
 
 fn ratio_cells(brighter: Lux, dimmer: Lux) -> (Text, Text) {
   stops = exposure.stops_between(brighter, dimmer) else return ("-", "-")
-  (fixed(stops, 1), "{(brighter / dimmer).to_fixed(1)}:1")
+  ratio = brighter / dimmer  // This overflows past 1,024 stops.
+  (fixed(stops, 1), if ratio.is_finite() { "{ratio.to_fixed(1)}:1" } else { "-" })
 }
 
 // Like `to_fixed`, but a number that rounds to zero has no sign.

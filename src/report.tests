@@ -102,9 +102,15 @@ test "there's no ratio to a point with no light" {
     .ends_with("b         a           -      -\n")
 }
 
+test "a ratio that's too large for a float is given in stops alone" {
+  lights = [lamp("key", 1000.0, pan: 90.0), lamp("glow", 1e-310)]
+  expect text(studio(lights, [1.0, -1.0]), Camera {}).ends_with("a         b       1039.8      -\n")
+}
+
 test "any lights can be reported" (lights: List<Light>, iso: exposure.Iso) {
   named = lights.map(light => Light { ..light, name: "lamp" })  // A light may be called NaN.
-  expect not text(studio(named, [0.0, -5.0, 0.001]), Camera { iso }).contains("NaN")
+  report = text(studio(named, [0.0, -5.0, 0.001]), Camera { iso })
+  expect not report.contains("NaN") and not report.contains("Infinity")
 }
 
 expect text(studio([], []), Camera { iso: 400 }) == "ISO 400, 1/125 s\n"
