@@ -22,6 +22,11 @@ test "the nearest third is suggested" {
   expect camera.suggestion(80.0 * (-0.17).exp2()) == "f/4+2/3"
 }
 
+test "a tie goes to the smaller aperture" {
+  expect nearest_third(0.5) == 2
+  expect nearest_third(-0.5) == -1
+}
+
 test "light outside the series gets no f-stop" {
   camera = Camera { shutter: shutter("1") }
   expect camera.suggestion(0.0) == "no light"

@@ -5,6 +5,12 @@ expect "{Power { level: -27 }}" == "1/512"
 expect full.fraction() == 1.0
 expect Power { level: -6 }.fraction() == 0.25
 
+test "each third of a stop down is the cube root of half the light" {
+  level = each(-27..0)
+  step = Power { level }.fraction() / Power { level: level + 1 }.fraction()
+  expect (step * step * step).is_near(0.5, 1e-12)
+}
+
 test "every setting reads back" {
   power = Power { level: each(-27..=0) }
   expect Power.read("{power}") == power

@@ -24,6 +24,20 @@ test "with the advised settings, the point meters at the target" {
   expect Camera {}.suggestion(lux) == "{wanted}"
 }
 
+test "they do with any camera, for a mix of flashes and steady lights" {
+  shutter = exposure.Shutter.read(each("1/250", "1/30")) else panic("it's a shutter speed")
+  camera = Camera { iso: each(50, 320), shutter }
+  wanted = Target { thirds: each(19..=21) }
+  var studio = setup.parse(portrait)
+  studio.lights[1].output = :candela(each(1000.0, 100_000.0))
+  lines = advice(wanted, studio, camera).lines()
+  for i, edit light in studio.lights {
+    light.power = Power.read(lines[i + 1].cut_last(' ').1 else "") else panic("it's in range")
+  }
+
+  expect camera.suggestion(studio.lux_at(studio.points[0].spot(), shutter)) == "{wanted}"
+}
+
 expect setting(0) == "1/1"
 expect setting(1) == "out of range: 0.3 stops over full power"
 expect setting(-27) == "1/512"
