@@ -151,3 +151,53 @@ test "the legend runs down to a marked point that's past the usual 8 stops" {
   expect labels[0] == "f/32"
   expect labels.last_items(3) == [dimmest, "less", "none"]
 }
+
+test "the title names the camera, and fits over a narrow plane" {
+  shutter = exposure.Shutter.read("1/30") else panic("it's a shutter speed")
+  narrow = Plane { left: 0.0, right: 0.01, bottom: -1.0, top: 1.0 }
+  (resolution, dot) = each((100, 1), (501, 2))
+  studio = Setup { ..setup.parse(lamp), plane: narrow, points: [] }
+  picture = draw(studio, Camera { iso: 3200, shutter }, resolution)
+  expect text_at(picture, frame_for(narrow, resolution).left, 8 * dot, Font { dot }, ink)
+    == "IS0 3200, 1/30 s"
+}
+
+test "each marked point has its number in the report over it" {
+  places: [[geometry.Coordinate; 2]] = [[0.51, 1.99], [-0.99, 0.99], [0.01, 0.49]]
+  studio = Setup {
+    ..setup.parse(portrait),
+    points: places.map(position => Point { name: "a", position }),
+  }
+
+  picture = draw(studio, Camera {}, 150)
+  frame = frame_for(studio.plane, 150)
+  for (number, x, y) in [("1", 100, 20), ("2", 25, 70), ("3", 75, 95)] {
+    expect text_at(picture, frame.left + x - 2, frame.top + y - 14, frame.font, shading.white)
+      == number
+  }
+}
+
+test "each tick has its own distance beside it" {
+  studio = setup.parse(portrait)
+  picture = draw(studio, Camera {}, 150)
+  Frame { left, top, font, .. } = frame_for(studio.plane, 150)
+  for (label, x) in [("-1m", 17), ("0m", 70), ("1m", 120)] {
+    expect text_at(picture, left + x, top + 116, font, ink).words().first() == label
+  }
+
+  for (label, y) in [("2m", 16), ("1m", 67)] {
+    expect text_at(picture, left - 17, top + y, font, ink) == label
+  }
+}
+
+test "long labels spread the ticks out, so that they don't overlap" {
+  resolution = each(100..300)
+  frame = frame_for(Plane { left: -999.999, right: -999.997, bottom: 0.0, top: 0.002 }, resolution)
+  ticks = frame.across
+  expect not ticks.is_empty()
+  for i in 1..ticks.size {
+    pixels_apart = (ticks[i].meters - ticks[i - 1].meters) / 0.002 * F64(resolution)
+    widths = frame.font.width(ticks[i - 1].label) + frame.font.width(ticks[i].label)
+    expect F64(widths) / 2.0 < pixels_apart
+  }
+}

@@ -6,11 +6,12 @@ import ./picture { Picture }
 pub fn channels(color: Rgb) -> List<u8> { copy color.opaque().to_packed().le_bytes()[..3] }
 
 // Returns the lettering that starts at a place, up to the first thing that isn't a character.
+// The letter O is read as a zero, which has the same glyph.
 pub fn text_at(picture: Picture, left: Int, top: Int, font: Font, ink: Rgb) -> Text {
   var text = ""
   loop {
     x = left + 6 * font.dot * text.size
-    character = "0123456789IOSeflmnors/+-., ".bytes.first_where(candidate => {
+    character = "0123456789ISeflmnors/+-., ".bytes.first_where(candidate => {
       has_character(picture, x, top, font, ink, "{Char(candidate)}")
     }) else return text.trim_end()
 

@@ -38,6 +38,36 @@ test "a mistake is refused, with where it is" {
   expect refusal("[1.1, 2.0]", "[1.1, 2.5]") == `a point is outside the plane's edges`
 }
 
+test "each number is accepted up to its limit, and refused past it" {
+  (from, at_limit, past_limit) = each(
+    ("-0.8", "-1000", "-1000.001"),
+    ("-0.8", "1000", "1000.001"),
+    ("0.18", "0.001", "0.00099"),
+    ("0.18", "100", "100.001"),
+    ("50", "-360", "-360.001"),
+    ("50", "360", "360.001"),
+    (": 28", ": 0", ": -0.001"),
+    (": 28", ": 10000", ": 10000.001"),
+    (`"guide_number": 28`, `"candela": 0`, `"candela": -0.001`),
+    (`"guide_number": 28`, `"candela": 1e9`, `"candela": 1000000000.001`),
+  )
+
+  expect refusal(from, at_limit) == "accepted"
+  expect refusal(from, past_limit).contains("must be from")
+}
+
+test "a point may be on any edge of the plane, and not past it" {
+  (on_edge, outside) = each(
+    ("[-1.5, 1]", "[-1.501, 1]"),
+    ("[1.5, 1]", "[1.501, 1]"),
+    ("[0, 0.2]", "[0, 0.199]"),
+    ("[0, 2.4]", "[0, 2.401]"),
+  )
+
+  expect refusal("[1.1, 2.0]", on_edge) == "accepted"
+  expect refusal("[1.1, 2.0]", outside) == "a point is outside the plane's edges"
+}
+
 test "a light shines by its output and its power" {
   light = Light {
     name: "lamp",
