@@ -91,8 +91,6 @@ proof fn rounding_keeps_order(less: F64, more: F64, iso: F64, seconds: F64) {
   }
 
   if -1100.0 <= less <= more <= 1100.0 and iso.abs() <= 1100.0 and seconds.abs() <= 1100.0 {
-    prove less + iso <= more + iso
-    prove less + iso + seconds <= more + iso + seconds
     nearest_third_keeps_order(less + iso + seconds, more + iso + seconds)
   }
 }
@@ -102,9 +100,7 @@ proof fn nearest_third_keeps_order(less: F64, more: F64) {
 
   claim nearest_third(less) <= nearest_third(more)
 
-  prove 3.0 * less <= 3.0 * more
   prove (3.0 * less).round_half_ceiling() <= (3.0 * more).round_half_ceiling()
-  prove F64(nearest_third(less)) <= F64(nearest_third(more))
 }
 
 // Returns the f-stop's label, or says why there isn't one.

@@ -141,8 +141,6 @@ pub proof fn adding_a_light_never_darkens(fewer: [Source], more: [Source], at: S
     before == after or more[at].may_reach(spot)
   }
 
-  prove more[at].may_reach(spot) or (known_lux(more[at], spot) else 0.0) == 0.0
-
   insertion_never_lowers(fewer, more, at, spot)
 }
 
@@ -159,7 +157,6 @@ proof fn insertion_never_lowers(fewer: [Source], more: [Source], at: Size, spot:
     zero_changes_nothing(sum_in_order(fewer, spot), known_lux(more[at], spot) else 0.0)
   } else {
     last = fewer.size - 1
-    prove identical(more[last + 1], fewer[last])
     insertion_never_lowers(fewer[..last], more[..last + 1], at, spot)
     rounding_keeps_order(
       sum_in_order(fewer[..last], spot),

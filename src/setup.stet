@@ -102,8 +102,6 @@ pub proof fn adding_a_light_never_darkens(
   }
 
   if fewer.sources(shutter) returns before and more.sources(shutter) returns after {
-    prove every i in 0..at { identical(before[i], after[i]) }
-    prove every i in at..before.size { identical(before[i], after[i + 1]) }
     illuminance.adding_a_light_never_darkens(before, after, at, spot)
   }
 }
