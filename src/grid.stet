@@ -22,6 +22,8 @@ pub type Grid {
 }
 
 pub fn Grid.of(studio: Setup, resolution: Resolution, camera: Camera) -> Grid {
+  claim identical(result.plane, studio.plane)
+
   // Each cell has the f-stop that the setup gives at its middle.
   claim every row in 0..result.rows {
     every column in 0..result.columns {
@@ -96,7 +98,8 @@ pub fn Grid.extremes(self) -> (Int, Int)? {
 }
 
 // Adding a light to a setup never lowers the light that's metered for a cell of its map. So it
-// never lowers the cell's f-stop, as long as `log2` keeps the two amounts in order.
+// never lowers the cell's f-stop, as long as `log2` keeps the two amounts in order. Only the
+// prover uses this. It isn't a `proof fn` because a proof can suppose that code's own calls return.
 pub fn adding_a_light_never_darkens_a_cell(
   fewer: Setup,
   more: Setup,

@@ -36,6 +36,13 @@ fn frame_for(plane: Plane, resolution: Resolution) -> Frame {
 }
 
 pub fn draw(setup: Setup, camera: Camera, resolution: Resolution) -> Picture {
+  // The cells that are drawn were metered from this setup, for this camera.
+  claim before draw_cells(_, _, drawn, _) {
+    any Grid.of(metered, _, used) returned cells {
+      identical(metered, setup) and identical(used, camera) and identical(cells, drawn)
+    }
+  }
+
   // The cells and the legend share one scale, and every marked point's f-stop is on it.
   claim before draw_cells(_, _, _, used) {
     any legend.rows(keyed, _, _) returned _ { keyed == used }
