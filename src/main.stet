@@ -77,6 +77,8 @@ fn report_error(exit_code: u8, message: Str) -> u8 {
 }
 
 fn main() -> u8 {
+  claim never uses files except [run]
+
   options = cli.read<Options>("lightplan") catch e { return cli.report(e) }
   run(options) catch failure {
     return match failure {
