@@ -2,7 +2,7 @@ import vectors { vec2 }
 import ./f_stop
 import ./geometry
 import ./illuminance
-import ./reading { channels, text_at }
+import ./reading { channels, places_of, text_at }
 import ./report
 
 const portrait: [u8] = embed "../examples/portrait.json"
@@ -200,4 +200,33 @@ test "long labels spread the ticks out, so that they don't overlap" {
     widths = frame.font.width(ticks[i - 1].label) + frame.font.width(ticks[i].label)
     expect F64(widths) / 2.0 < pixels_apart
   }
+}
+
+// The example's plane with these points, and no lights, which makes it quick to draw.
+fn marked_at(places: [[geometry.Coordinate; 2]]) -> Setup {
+  points = places.map(position => Point { name: "a", position })
+  Setup { ..setup.parse(portrait), lights: [], points }
+}
+
+test "a forehead, a nose and a chin each have a cross and a number" {
+  studio = marked_at([[0.001, 1.701], [0.001, 1.621], [0.001, 1.541]])
+  picture = draw(studio, Camera {}, 800)
+  Frame { left, top, font, .. } = frame_for(studio.plane, 800)
+  for (number, y) in [("1", 186), ("2", 207), ("3", 229)] {
+    expect (number, places_of(picture, number, font, shading.white).size) == (number, 1)
+    for x in 393..=407 { expect picture.pixel(left + x, top + y) == [255, 255, 255] }
+  }
+}
+
+test "two points side by side don't share one number, or read as 12" {
+  picture = draw(marked_at([[-0.08, 1.6], [each(-0.08, -0.05, 0.08), 1.6]]), Camera {}, 100)
+  expect places_of(picture, each("1", "2"), Font { dot: 1 }, shading.white).size == 1
+}
+
+test "a point on the top edge leaves the title alone" {
+  studio = marked_at([[-0.7, 2.4]])
+  picture = draw(studio, Camera {}, 100)
+  Frame { left, font, .. } = frame_for(studio.plane, 100)
+  expect text_at(picture, left, 8, font, ink) == "IS0 100, 1/125 s"
+  expect places_of(picture, "1", font, shading.white).size == 1
 }

@@ -33,3 +33,39 @@ fn has_character(picture: Picture, left: Int, top: Int, font: Font, ink: Rgb, te
 
   true
 }
+
+// Returns the top left of each place where this lettering stands whole, with no other ink near
+// enough to run into it.
+pub fn places_of(picture: Picture, text: Str, font: Font, ink: Rgb) -> List<(Int, Int)> {
+  margin = 2 * font.dot
+  var sample = Picture(font.width(text) + 2 * margin, font.height() + 2 * margin, shading.black)
+  font.write(edit sample, margin, margin, text, shading.white)
+  strokes = pixels_of(sample, shading.white)
+
+  inked = pixels_of(picture, ink)
+  (first_x, first_y) = strokes.keys()[0]
+  var places = List<(Int, Int)>()
+  for (x, y) in inked {
+    (left, top) = (x - first_x, y - first_y)
+    is_here = strokes.all(((across, down)) => inked.has((left + across, top + down)))
+      and strokes.size == inked.count(((other_x, other_y)) => {
+        left <= other_x < left + sample.width and top <= other_y < top + sample.height
+      })
+
+    if is_here { places.push((left + margin, top + margin)) }
+  }
+
+  places
+}
+
+pub fn pixels_of(picture: Picture, color: Rgb) -> Set<(Int, Int)> {
+  wanted = channels(color)
+  var found = Set<(Int, Int)>()
+  for y in 0..picture.height {
+    for x in 0..picture.width {
+      if picture.pixel(x, y) == wanted { found.add((x, y)) }
+    }
+  }
+
+  found
+}
