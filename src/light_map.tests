@@ -2,7 +2,7 @@ import vectors { vec2 }
 import ./f_stop
 import ./geometry
 import ./illuminance
-import ./reading { channels, places_of, text_at }
+import ./reading { channels, pixels_of, places_of, text_at }
 import ./report
 
 const portrait: [u8] = embed "../examples/portrait.json"
@@ -229,4 +229,90 @@ test "a point on the top edge leaves the title alone" {
   Frame { left, font, .. } = frame_for(studio.plane, 100)
   expect text_at(picture, left, 8, font, ink) == "IS0 100, 1/125 s"
   expect places_of(picture, "1", font, shading.white).size == 1
+}
+
+data Pixel { x: Int, y: Int }
+
+fn Pixel.distance(self, other: Pixel) -> F64 {
+  F64((@x - other.x).pow(2) + (@y - other.y).pow(2)).sqrt()
+}
+
+// Checks all that a reader needs of a map's marked points, wherever their numbers are put.
+fn expect_readable_points(studio: Setup, resolution: Resolution) {
+  picture = draw(studio, Camera {}, resolution)
+  Frame { left, top, font, .. } = frame_for(studio.plane, resolution)
+  grid = Grid(studio.plane, resolution, [], Camera {})
+  crosses = studio.points.map(point => {
+    Pixel { x: left + grid.column_at(point.position[0]), y: top + grid.row_at(point.position[1]) }
+  })
+
+  // The title, the rulers and the legend are as they'd be with no points. Only a cross, which has
+  // to be where it is, may cover some of a tick.
+  inked = pixels_of(picture, ink)
+  for (x, y) in pixels_of(draw(Setup { ..studio, points: [] }, Camera {}, resolution), ink) {
+    expect inked.has((x, y))
+      or crosses.any(cross => max((x - cross.x).abs(), (y - cross.y).abs()) <= 4 * font.dot)
+  }
+
+  // Every cross is whole.
+  var white = pixels_of(picture, shading.white)
+  half = font.dot / 2
+  var in_crosses = Set<(Int, Int)>()
+  for cross in crosses {
+    for along in -3 * font.dot - half..=3 * font.dot + half {
+      for aside in -half..=half {
+        in_crosses.extend([(cross.x + along, cross.y + aside), (cross.x + aside, cross.y + along)])
+      }
+    }
+  }
+
+  expect white.has_all(in_crosses)
+  white = white.difference(in_crosses)
+
+  // A number is shown once, by its own cross and no nearer to another. Only a crowd may lose one.
+  for i, own in crosses {
+    number = "{i + 1}"
+    places = places_of(picture, number, font, shading.white)
+    neighbors = crosses.count(cross => cross.distance(own) < F64(30 * font.dot)) - 1
+    expect places.size == 1 or (places.is_empty() and neighbors > 0)
+    (x, y) = places.first() else continue
+
+    middle = Pixel { x: x + font.width(number) / 2, y: y + font.height() / 2 }
+    expect own.distance(middle) <= F64(20 * font.dot)
+    expect crosses.all(cross => cross.distance(middle) >= own.distance(middle))
+    white.retain(((white_x, white_y)) => {
+      not (x <= white_x < x + font.width(number) and y <= white_y < y + font.height())
+    })
+  }
+
+  // No scrap of a number is left to be misread.
+  expect white.is_empty()
+}
+
+// How far across the plane a point is. The steps are few, so that points often crowd each other.
+type Step = Int where 0 <= it <= 24
+type Steps = List<(Step, Step)> where it.size <= 14
+
+fn marked_by_steps(plane: Plane, steps: [(Step, Step)]) -> Setup {
+  points = steps.map(((across, down)) => Point {
+    name: "a",
+    position: [
+      min(plane.left + plane.width() * F64(across) / 24.0, plane.right),
+      max(plane.top - plane.height() * F64(down) / 24.0, plane.bottom),
+    ],
+  })
+
+  Setup { plane, lights: [], points }
+}
+
+test "any marked points can be told apart, and hide nothing" (plane: Plane, steps: Steps) {
+  expect_readable_points(marked_by_steps(plane, steps), 100)
+  expect_readable_points(marked_by_steps(setup.parse(portrait).plane, steps), 100)
+}
+
+test "so can points in each corner and in a tight row, in larger lettering" {
+  corners: List<(Step, Step)> = [(0, 0), (24, 0), (0, 24), (24, 24)]
+  steps = corners + List.filled_by(8, i => (Step(5 + i), Step(i % 2)))
+  plane = Plane { left: 0.0, right: 2.0, bottom: each(0.5, 0.999), top: 1.0 }
+  expect_readable_points(marked_by_steps(plane, steps), 501)
 }
