@@ -34,6 +34,8 @@
 - The map's colors run down from its brightest stop, for at most 8 stops, or as far as the marked
   points need. So the same color can mean another f-stop on another map. Light that's off the scale
   is "less" or "more" in the legend, and no light is "none".
+- Each marked point is a cross on the map, and its number goes over, beside or under it, wherever it
+  hides nothing and is no nearer to another cross. In a crowd with no such place, it's left out.
 - `--map` replaces an existing file, but never the setup file.
 - An unknown field in the setup is refused. So is a number outside these ranges, which keep the
   arithmetic finite: coordinates within 1,000 m, light sizes from 1 mm to 100 m, a plane of at least

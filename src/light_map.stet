@@ -1,11 +1,13 @@
 // Draws the plane in false color, with a contour line at each whole stop, its marked points,
 // rulers and a legend.
 import shading
+import ./area { Area, Pixel }
 import ./bands { Scale }
 import ./exposure { Camera }
 import ./font { Font }
 import ./grid { Grid, Resolution }
 import ./legend
+import ./markers
 import ./picture { Picture }
 import ./ruler { Tick }
 import ./setup { Plane, Point, Setup }
@@ -13,6 +15,11 @@ import ./setup { Plane, Point, Setup }
 const paper = shading.srgb(0x17181c)
 const ink = shading.srgb(0xe6e6e6)
 const contour_shade: F32 = 0.15
+
+// In the font's dots. The grid's margins leave room for the number of a point on its edge.
+const title_top = 8
+const grid_top = 32
+const legend_gap = 18
 
 // Where the grid's top left cell is in the picture, and the lettering that goes around it.
 data Frame { left: Int, top: Int, font: Font, across: List<Tick>, up: List<Tick> }
@@ -28,7 +35,7 @@ fn frame_for(plane: Plane, resolution: Resolution) -> Frame {
     up = ruler.ticks(plane.bottom, plane.top, F64(spacing) * meters_per_pixel)
     widest = (across + up).map(tick => font.width(tick.label)).max() else 0
     if widest + 4 * font.dot <= spacing {
-      return Frame { left: widest + 12 * font.dot, top: 26 * font.dot, font, across, up }
+      return Frame { left: widest + 12 * font.dot, top: grid_top * font.dot, font, across, up }
     }
 
     spacing = widest + 4 * font.dot
@@ -65,16 +72,23 @@ pub fn draw(setup: Setup, camera: Camera, resolution: Resolution) -> Picture {
   font = frame.font
   gap = 12 * font.dot
   title = "{camera}"
-  legend_left = frame.left + grid.columns + gap
+  marks = ruler_marks(frame, grid)
+  legend_left = frame.left + grid.columns + legend_gap * font.dot
   width = max(legend_left + legend.width(font), frame.left + font.width(title)) + gap
   height = frame.top + max(grid.rows + gap, legend.height(key, font)) + gap
 
   var picture = Picture(width, height, paper)
-  font.write(edit picture, frame.left, 8 * font.dot, title, ink)
+  font.write(edit picture, frame.left, title_top * font.dot, title, ink)
   draw_cells(edit picture, frame, grid, scale)
-  draw_rulers(edit picture, frame, grid)
+  for mark in marks { mark.draw(edit picture, font) }
   legend.draw(edit picture, legend_left, frame.top, key, font, ink)
-  for i, point in setup.points { draw_point(edit picture, frame, grid, point, "{i + 1}") }
+
+  // The points' numbers go under the title, left of the legend, and around the rulers.
+  under_title = title_top * font.dot + font.height()
+  room = Area { left: 0, top: under_title, width: legend_left, height: height - under_title }
+  rulers = marks.flat_map(mark => [mark.line, mark.lettering])
+  crosses = setup.points.map(point => pixel_at(point, frame, grid))
+  markers.draw(edit picture, crosses, room, rulers, font, paper)
   picture
 }
 
@@ -108,38 +122,45 @@ fn is_on_contour(grid: Grid, scale: Scale, column: Int, row: Int) -> Bool {
     or (row + 1 < grid.rows and scale.band(grid.thirds(column, row + 1)) != band)
 }
 
-fn draw_rulers(edit picture: Picture, frame: Frame, grid: Grid) {
-  font = frame.font
-  length = 3 * font.dot
+fn pixel_at(point: Point, frame: Frame, grid: Grid) -> Pixel {
+  Pixel {
+    x: frame.left + grid.column_at(point.spot().x),
+    y: frame.top + grid.row_at(point.spot().y),
+  }
+}
+
+// A ruler's tick, and where its line and its label are in the picture.
+data RulerMark { label: Text, line: Area, lettering: Area }
+
+fn ruler_marks(frame: Frame, grid: Grid) -> List<RulerMark> {
+  length = 3 * frame.font.dot
+  height = frame.font.height()
   bottom = frame.top + grid.rows
+  var marks = List<RulerMark>()
   for tick in frame.across {
     x = frame.left + grid.column_at(tick.meters)
-    picture.fill(x, bottom, 1, length, ink)
-    font.write(edit picture, x - font.width(tick.label) / 2, bottom + 2 * length, tick.label, ink)
+    width = frame.font.width(tick.label)
+    marks.push(RulerMark {
+      label: tick.label,
+      line: Area { left: x, top: bottom, width: 1, height: length },
+      lettering: Area { left: x - width / 2, top: bottom + 2 * length, width, height },
+    })
   }
 
   for tick in frame.up {
     y = frame.top + grid.row_at(tick.meters)
-    picture.fill(frame.left - length, y, length, 1, ink)
-    left = frame.left - 2 * length - font.width(tick.label)
-    font.write(edit picture, left, y - font.height() / 2, tick.label, ink)
+    width = frame.font.width(tick.label)
+    marks.push(RulerMark {
+      label: tick.label,
+      line: Area { left: frame.left - length, top: y, width: length, height: 1 },
+      lettering: Area { left: frame.left - 2 * length - width, top: y - height / 2, width, height },
+    })
   }
+
+  marks
 }
 
-// Draws a cross, under the point's number in the report. White on black shows up on any band.
-fn draw_point(edit picture: Picture, frame: Frame, grid: Grid, point: Point, number: Str) {
-  x = frame.left + grid.column_at(point.spot().x)
-  y = frame.top + grid.row_at(point.spot().y)
-  font = frame.font
-  for (color, half) in [(shading.black, font.dot), (shading.white, font.dot / 2)] {
-    reach = 3 * font.dot + half
-    picture.fill(x - reach, y - half, 2 * reach + 1, 2 * half + 1, color)
-    picture.fill(x - half, y - reach, 2 * half + 1, 2 * reach + 1, color)
-  }
-
-  left = x - font.width(number) / 2
-  top = y - 14 * font.dot
-  pad = font.dot
-  picture.fill(left - pad, top - pad, font.width(number) + 2 * pad, font.height() + 2 * pad, paper)
-  font.write(edit picture, left, top, number, shading.white)
+fn RulerMark.draw(self, edit picture: Picture, font: Font) {
+  picture.fill(@line.left, @line.top, @line.width, @line.height, ink)
+  font.write(edit picture, @lettering.left, @lettering.top, @label, ink)
 }

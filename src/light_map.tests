@@ -70,7 +70,7 @@ test "any setup can be drawn" (plane: Plane, lights: [setup.Light; 2], iso: expo
 
 // Returns what each color means by the legend in a map that's 100 cells wide.
 fn key_in(picture: Picture, frame: Frame) -> Map<List<u8>, Text> {
-  left = frame.left + 112
+  left = frame.left + 118
   var key = Map<List<u8>, Text>()
   for top in frame.top..picture.height - 10 by 13 {
     label = text_at(picture, left + 34, top + 1, frame.font, ink)
@@ -230,8 +230,6 @@ test "a point on the top edge leaves the title alone" {
   expect text_at(picture, left, 8, font, ink) == "IS0 100, 1/125 s"
   expect places_of(picture, "1", font, shading.white).size == 1
 }
-
-data Pixel { x: Int, y: Int }
 
 fn Pixel.distance(self, other: Pixel) -> F64 {
   F64((@x - other.x).pow(2) + (@y - other.y).pow(2)).sqrt()

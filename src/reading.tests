@@ -37,7 +37,7 @@ fn has_character(picture: Picture, left: Int, top: Int, font: Font, ink: Rgb, te
 // Returns the top left of each place where this lettering stands whole, with no other ink near
 // enough to run into it.
 pub fn places_of(picture: Picture, text: Str, font: Font, ink: Rgb) -> List<(Int, Int)> {
-  margin = 2 * font.dot
+  margin = 3 * font.dot  // With any less, the 2 of a 12 would stand alone, since a 1 is narrow.
   var sample = Picture(font.width(text) + 2 * margin, font.height() + 2 * margin, shading.black)
   font.write(edit sample, margin, margin, text, shading.white)
   strokes = pixels_of(sample, shading.white)
