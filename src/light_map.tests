@@ -314,3 +314,21 @@ test "so can points in each corner and in a tight row, in larger lettering" {
   plane = Plane { left: 0.0, right: 2.0, bottom: each(0.5, 0.999), top: 1.0 }
   expect_readable_points(marked_by_steps(plane, steps), 501)
 }
+
+// A light at the plane's top left corner, which fades through enough stops to make a long legend.
+fn lit_from_the_corner(plane: Plane) -> Setup {
+  side = max(plane.width(), plane.height())
+  light = setup.Light {
+    name: "lamp",
+    position: [plane.left, plane.top, side / 20.0],
+    shape: :strobe(geometry.Disc { diameter: 0.001 }),
+    output: :candela(100.0 * side * side),
+  }
+
+  Setup { plane, lights: [light] }
+}
+
+test "the legend of a low, wide plane leaves the ruler's last label alone" {
+  studio = lit_from_the_corner(Plane { left: -1.035, right: -1.005, bottom: 1.6, top: 1.603 })
+  expect places_of(draw(studio, Camera {}, 800), "-1.005m", Font { dot: 2 }, ink).size == 1
+}
