@@ -332,3 +332,29 @@ test "the legend of a low, wide plane leaves the ruler's last label alone" {
   studio = lit_from_the_corner(Plane { left: -1.035, right: -1.005, bottom: 1.6, top: 1.603 })
   expect places_of(draw(studio, Camera {}, 800), "-1.005m", Font { dot: 2 }, ink).size == 1
 }
+
+// The edge of a strip, in millimeters. A round one has a tick, and a far one has a long label.
+type Edge = Int where -999_000 <= it <= 999_000
+type StripWidth = Int where 2 <= it <= 40
+
+test "on any plane, the title and every tick's label stand whole and apart" (
+  any_plane: Plane,
+  right: Edge,
+  width: StripWidth,
+) {
+  strip = Plane {
+    left: F64(right - width) / 1000.0,
+    right: F64(right) / 1000.0,
+    bottom: 0.0,
+    top: 0.001,
+  }
+
+  for plane in [any_plane, strip] {
+    picture = draw(lit_from_the_corner(plane), Camera {}, 100)
+    frame = frame_for(plane, 100)
+    texts = (frame.across + frame.up).map(tick => tick.label) + ["ISO 100, 1/125 s"]
+    for text in texts {
+      expect places_of(picture, text, frame.font, ink).size >= texts.count(other => other == text)
+    }
+  }
+}
