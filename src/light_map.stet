@@ -73,7 +73,7 @@ pub fn draw(setup: Setup, camera: Camera, resolution: Resolution) -> Picture {
   gap = 12 * font.dot
   title = "{camera}"
   marks = ruler_marks(frame, grid)
-  legend_left = frame.left + grid.columns + legend_gap * font.dot
+  legend_left = left_of_legend(frame, grid, marks)
   width = max(legend_left + legend.width(font), frame.left + font.width(title)) + gap
   height = frame.top + max(grid.rows + gap, legend.height(key, font)) + gap
 
@@ -90,6 +90,13 @@ pub fn draw(setup: Setup, camera: Camera, resolution: Resolution) -> Picture {
   crosses = setup.points.map(point => pixel_at(point, frame, grid))
   markers.draw(edit picture, crosses, room, rulers, font, paper)
   picture
+}
+
+// The legend may reach down past the ruler, whose last label may stick out past the grid.
+fn left_of_legend(frame: Frame, grid: Grid, marks: [RulerMark]) -> Int {
+  past_grid = frame.left + grid.columns + legend_gap * frame.font.dot
+  past_labels = marks.map(mark => mark.lettering.right() + 4 * frame.font.dot).max()
+  max(past_grid, past_labels else past_grid)
 }
 
 fn marked_readings(setup: Setup, camera: Camera) -> List<Int> {
