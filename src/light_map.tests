@@ -358,3 +358,10 @@ test "on any plane, the title and every tick's label stand whole and apart" (
     }
   }
 }
+
+test "the title shows a shutter speed that has a capital E" {
+  shutter = exposure.Shutter.read("1E-2") else panic("it's a shutter speed")
+  picture = draw(setup.parse(lamp), Camera { shutter }, 100)
+  expect text_at(picture, frame_for(setup.parse(lamp).plane, 100).left, 8, Font { dot: 1 }, ink)
+    .ends_with("-2 s")
+}
