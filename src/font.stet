@@ -14,6 +14,7 @@ table glyph(character: u8) -> Str {
   '7'  => "##### ....# ...#. ..#.. .#... .#... .#..."
   '8'  => ".###. #...# #...# .###. #...# #...# .###."
   '9'  => ".###. #...# #...# .#### ....# ...#. .##.."
+  'E'  => "##### #.... #.... ####. #.... #.... #####"
   'I'  => ".###. ..#.. ..#.. ..#.. ..#.. ..#.. .###."
   'O'  => ".###. #...# #...# #...# #...# #...# .###."
   'S'  => ".#### #.... #.... .###. ....# ....# ####."

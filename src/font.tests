@@ -32,7 +32,7 @@ test "text is drawn as its glyphs show, and is as wide as it says" {
 
 test "each character of a title, a legend or a ruler has a glyph of its own" {
   var seen = Set.of([glyph('?')])
-  for character in "0123456789ISeflmnors/+-., ".bytes { expect seen.add(glyph(character)) }
+  for character in "0123456789EISeflmnors/+-., ".bytes { expect seen.add(glyph(character)) }
   expect glyph('O') == glyph('0')  // The letter is only in "ISO", where it can't be misread.
 }
 

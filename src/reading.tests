@@ -11,7 +11,7 @@ pub fn text_at(picture: Picture, left: Int, top: Int, font: Font, ink: Rgb) -> T
   var text = ""
   loop {
     x = left + 6 * font.dot * text.size
-    character = "0123456789ISeflmnors/+-., ".bytes.first_where(candidate => {
+    character = "0123456789EISeflmnors/+-., ".bytes.first_where(candidate => {
       has_character(picture, x, top, font, ink, "{Char(candidate)}")
     }) else return text.trim_end()
 
