@@ -89,3 +89,9 @@ test "each light that's added to the example brightens its first point" {
   more = Setup { ..studio, lights: studio.lights[..count + 1] }
   expect fewer.lux_at(spot, exposure.usual_shutter) < more.lux_at(spot, exposure.usual_shutter)
 }
+
+test "a plane from 1 to 1.001 meters is a millimeter across" {
+  expect parse(
+    `{"plane": {"left": 1, "right": 1.001, "bottom": 1, "top": 1.001}, "lights": []}`
+  ) succeeds
+}
