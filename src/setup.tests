@@ -95,3 +95,17 @@ test "a plane from 1 to 1.001 meters is a millimeter across" {
     `{"plane": {"left": 1, "right": 1.001, "bottom": 1, "top": 1.001}, "lights": []}`
   ) succeeds
 }
+
+type Millimeters = Int where -1_000_000 <= it < 1_000_000
+
+test "wherever a plane is, a millimeter is enough, and a micron less isn't" (start: Millimeters) {
+  (microns, is_enough) = each((1000, true), (999, false))
+  (low, high) = ("{start}e-3", "{start * 1000 + microns}e-6")
+  edges = each(
+    "\"left\": {low}, \"right\": {high}, \"bottom\": 0, \"top\": 1",
+    "\"left\": 0, \"right\": 1, \"bottom\": {low}, \"top\": {high}",
+  )
+
+  text = `{"plane": {EDGES}, "lights": []}`.replace("EDGES", edges)
+  if is_enough { expect parse(text) succeeds } else { expect parse(text) fails _ }
+}
