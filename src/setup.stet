@@ -12,10 +12,13 @@ pub data Setup { plane: Plane, lights: List<Light>, points: List<Point> = [] }
 
 pub Setup is Json
 
+// A millimeter, less what rounding can take from the distance between two coordinates.
+const least_side = 0.001 - 1e-12
+
 // The part of the subject plane that's mapped.
 pub data Plane { left: Coordinate, right: Coordinate, bottom: Coordinate, top: Coordinate }
-  where right - left >= 0.001, "right must be at least a millimeter more than left",
-    top - bottom >= 0.001, "top must be at least a millimeter more than bottom"
+  where right - left >= least_side, "right must be at least a millimeter more than left",
+    top - bottom >= least_side, "top must be at least a millimeter more than bottom"
 
 pub fn Plane.width(self) -> F64 { @right - @left }
 pub fn Plane.height(self) -> F64 { @top - @bottom }
