@@ -315,6 +315,20 @@ test "so can points in each corner and in a tight row, in larger lettering" {
   expect_readable_points(marked_by_steps(plane, steps), 501)
 }
 
+test "so can a crowd, in the middle or against any edge" {
+  (across, down, columns) = (each(0, 10, 21), each(0, 10, 21), each(3, 4))
+  steps = List.filled_by(12, i => (Step(across + i % columns), Step(down + i / columns)))
+  order = each(steps, steps.reversed())
+  expect_readable_points(marked_by_steps(setup.parse(portrait).plane, order), 100)
+}
+
+test "a long number doesn't run off a map that has no ticks to widen its margin" {
+  steps = List.filled_by(12, i => (Step(if i < 9 { 12 } else { 0 }), Step(12)))
+  plane = Plane { left: 0.02, right: 0.48, bottom: 0.02, top: 0.48 }
+  expect frame_for(plane, 100).up.is_empty()
+  expect_readable_points(marked_by_steps(plane, steps), 100)
+}
+
 // A light at the plane's top left corner, which fades through enough stops to make a long legend.
 fn lit_from_the_corner(plane: Plane) -> Setup {
   side = max(plane.width(), plane.height())
