@@ -23,8 +23,8 @@ pub type Degrees = F64 where -360.0 <= it <= 360.0, "must be from -360 to 360 de
 // have.
 pub type Spot = Vec2 where it.x.abs() <= 1e4 and it.y.abs() <= 1e4
 
-// With no pan or tilt, a light faces the plane squarely. A positive pan swings its beam toward the
-// right of the picture, and a positive tilt then raises it.
+// With no pan or tilt, a light faces the plane squarely, and a meter faces the camera. A positive
+// pan swings either toward the right of the picture, and a positive tilt then raises it.
 pub data Aim { pan: Degrees = 0.0, tilt: Degrees = 0.0 }
 
 // Takes a direction in the light's own frame, where it shines along -z, to one in the studio.
@@ -55,6 +55,27 @@ proof fn product_is_bounded(a: space.Mat3<F64>, b: space.Mat3<F64>) {
 
   claim is_bounded(a.times(b), 100.0)
 }
+
+// A flat light meter: where it's held, and the direction that it faces.
+pub type Meter { pub readonly place: Vec3, pub readonly facing: Vec3 }
+  claim is_within(@place, 1e4) and is_within(@facing, 1.0)
+
+pub fn Meter.new(place: Vec3, aim: Aim) -> Meter {
+  proved require is_within(place, 1e4)
+  claim identical(result.place, place)
+
+  pan = checked_math.cos_sin(aim.pan)
+  tilt = checked_math.cos_sin(aim.tilt)
+  Meter { place, facing: vec3(pan.y * tilt.x, tilt.y, pan.x * tilt.x) }
+}
+
+// A meter that lies on the plane.
+pub fn Meter.flat(spot: Spot) -> Meter {
+  Meter { place: vec3(spot.x, spot.y, 0.0), facing: vec3(0.0, 0.0, 1.0) }
+}
+
+// Returns how far in front of the meter's surface a place is, which is negative behind it.
+pub fn Meter.depth_of(self, other: Vec3) -> F64 { @facing.dot(other - @place) }
 
 // The flat face that a light shines from.
 pub type Shape = softbox(Rectangle) | strobe(Disc)

@@ -19,3 +19,15 @@ test "a shape's corners enclose its area" (shape: Shape) {
   for i, corner in corners { area += corner.cross(corners[(i + 1) % corners.size]) / 2.0 }
   expect (area / shape.area()).is_near(1.0, 1e-12)
 }
+
+fn meter_facing(aim: Aim) -> Vec3 { Meter(vec3(0.0, 0.0, 1.0), aim).facing }
+
+expect Meter(vec3(1.0, 2.0, 0.0), Aim {}) == Meter.flat(vec2(1.0, 2.0))
+expect meter_facing(Aim { pan: 90.0 }) == vec3(1.0, 0.0, 0.0)
+expect meter_facing(Aim { pan: 180.0 }) == vec3(0.0, 0.0, -1.0)
+expect meter_facing(Aim { pan: -90.0, tilt: 90.0 }) == vec3(0.0, 1.0, 0.0)
+
+test "a meter faces as a light with the same angles would, mirrored in the plane" (aim: Aim) {
+  beam = aim.facing()
+  expect (meter_facing(aim) - vec3(beam.x, beam.y, -beam.z)).length() < 1e-12
+}

@@ -3,7 +3,7 @@ import parallel
 import vectors { vec2 }
 import ./checked_math
 import ./exposure { Camera }
-import ./geometry { Spot }
+import ./geometry { Meter, Spot }
 import ./illuminance { Source }
 import ./setup { Plane, Setup }
 
@@ -27,7 +27,7 @@ pub fn Grid.of(studio: Setup, resolution: Resolution, camera: Camera) -> Grid {
   // Each cell has the f-stop that the setup gives at its middle.
   claim every row in 0..result.rows {
     every column in 0..result.columns {
-      if studio.lux_at(result.spot(column, row), camera.shutter) returns lux {
+      if studio.lux_at(Meter.flat(result.spot(column, row)), camera.shutter) returns lux {
         result.thirds(column, row) == camera.thirds(lux)
       }
     }
@@ -43,7 +43,7 @@ pub fn Grid.new(plane: Plane, resolution: Resolution, sources: [Source], camera:
   claim every row in 0..result.rows {
     every column in 0..result.columns {
       result.thirds(column, row)
-        == camera.thirds(illuminance.total(sources, result.spot(column, row)))
+        == camera.thirds(illuminance.total(sources, Meter.flat(result.spot(column, row))))
     }
   }
 
@@ -60,7 +60,7 @@ fn Grid.meter(self, cell: Int, sources: [Source], camera: Camera) -> i16? {
   proved require 0 <= cell < @columns * @rows
   claim never panics except [checked_math.library_fault]
 
-  lux = illuminance.total(sources, @spot(cell % @columns, cell / @columns))
+  lux = illuminance.total(sources, Meter.flat(@spot(cell % @columns, cell / @columns)))
   camera.thirds(lux).map(thirds => i16(thirds))
 }
 
@@ -117,11 +117,11 @@ pub fn adding_a_light_never_darkens_a_cell(
   if after.columns != before.columns or after.rows != before.rows { return proof_only(false) }
   if column >= before.columns or row >= before.rows { return proof_only(true) }
 
-  spot = before.spot(column, row)
-  prove identical(after.spot(column, row), spot)
-  old_lux = fewer.lux_at(spot, camera.shutter)
-  new_lux = more.lux_at(spot, camera.shutter)
-  proof setup.adding_a_light_never_darkens(fewer, more, at, camera.shutter, spot)
+  meter = Meter.flat(before.spot(column, row))
+  prove identical(Meter.flat(after.spot(column, row)), meter)
+  old_lux = fewer.lux_at(meter, camera.shutter)
+  new_lux = more.lux_at(meter, camera.shutter)
+  proof setup.adding_a_light_never_darkens(fewer, more, at, camera.shutter, meter)
 
   (old_reading, new_reading) = (camera.thirds(old_lux), camera.thirds(new_lux))
   (old_cell, new_cell) = (before.thirds(column, row), after.thirds(column, row))

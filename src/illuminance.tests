@@ -1,9 +1,10 @@
 import math { pi }
-import vectors { vec2 }
-import ./geometry { Coordinate, Disc, Rectangle, Vec2 }
+import ./geometry { Coordinate, Disc, Rectangle }
 
-const origin = vec2(0.0, 0.0)
+const origin = flat(0.0, 0.0)
 const bulb: Shape = :strobe(Disc { diameter: 0.001 })
+
+fn flat(x: F64, y: F64) -> Meter { Meter.flat(vec2(x, y)) }
 
 fn softbox(width: F64, height: F64) -> Shape { :softbox(Rectangle { width, height }) }
 
@@ -41,13 +42,13 @@ test "a light on or behind the plane gives nothing, even if part of it pokes thr
 
 test "a light gives nothing to what's behind it or edge-on to it" {
   source = Source(vec3(0.0, 0.0, 1.0), Aim { pan: 90.0 }, softbox(1.0, 1.0), 1000.0)
-  expect source.lux_at(vec2(-0.5, 0.3)) == 0.0
-  expect source.lux_at(vec2(0.0, 0.3)) == 0.0
-  expect source.lux_at(vec2(0.5, 0.3)) > 0.0
+  expect source.lux_at(flat(-0.5, 0.3)) == 0.0
+  expect source.lux_at(flat(0.0, 0.3)) == 0.0
+  expect source.lux_at(flat(0.5, 0.3)) > 0.0
 }
 
 // The spec's own words: cuts a softbox into patches, and adds up each one's light.
-fn lux_by_patches(center: Vec3, aim: Aim, width: F64, height: F64, spot: Vec2) -> F64 {
+fn lux_by_patches(center: Vec3, aim: Aim, width: F64, height: F64, meter: Meter) -> F64 {
   pan = aim.pan.to_radians()
   tilt = aim.tilt.to_radians()
   facing = vec3(pan.sin() * tilt.cos(), tilt.sin(), -pan.cos() * tilt.cos())
@@ -60,10 +61,10 @@ fn lux_by_patches(center: Vec3, aim: Aim, width: F64, height: F64, spot: Vec2) -
       patch = center
         + across * (width * (F64(i) - 49.5) / 100.0)
         + up * (height * (F64(j) - 49.5) / 100.0)
-      ray = vec3(spot.x, spot.y, 0.0) - patch
+      ray = meter.place - patch
       cos_at_light = facing.dot(ray) / ray.length()
-      cos_at_surface = patch.z / ray.length()
-      if cos_at_light > 0.0 and cos_at_surface > 0.0 {
+      cos_at_surface = -meter.facing.dot(ray) / ray.length()
+      if patch.z > 0.0 and cos_at_light > 0.0 and cos_at_surface > 0.0 {
         lux += cos_at_light * cos_at_surface / ray.length_squared() / 10_000.0
       }
     }
@@ -75,7 +76,7 @@ fn lux_by_patches(center: Vec3, aim: Aim, width: F64, height: F64, spot: Vec2) -
 test "a softbox gives the sum of its patches" {
   center = each(vec3(-1.2, 0.5, 1.5), vec3(0.3, -0.2, 0.6), vec3(-1.5, 0.4, 0.15))
   aim = Aim { pan: each(-50.0, 0.0, 35.0, 100.0), tilt: each(-40.0, 0.0, 70.0) }
-  spot = each(origin, vec2(0.9, -0.7))
+  spot = each(origin, flat(0.9, -0.7))
   actual = Source(center, aim, softbox(0.6, 1.2), 1.0).lux_at(spot)
   expect is_close(actual, lux_by_patches(center, aim, 0.6, 1.2, spot), 1e-3)
 }
@@ -90,16 +91,16 @@ test "no spot gets more light than if the face filled its whole view" (
   y: Coordinate,
 ) {
   most = pi * F64(light.candela) / light.shape.area()
-  expect light.source().lux_at(vec2(x, y)) <= most * 1.000001
-  expect light.source().lux_at(vec2(light.x, light.y)) <= most * 1.000001
+  expect light.source().lux_at(flat(x, y)) <= most * 1.000001
+  expect light.source().lux_at(flat(light.x, light.y)) <= most * 1.000001
 }
 
 test "a softbox that all but touches the plane lights what's under it with its whole face" {
   source =
     Source(vec3(0.0, 0.0, each(1e-9, 1e-100, 1e-162, 5e-324)), Aim {}, softbox(1.0, 1.0), 1.0)
   expect is_close(source.lux_at(origin), pi, 1e-6)
-  expect is_close(source.lux_at(vec2(0.5, 0.0)), pi / 2.0, 1e-6)
-  expect source.lux_at(vec2(0.6, 0.0)) < 1e-12
+  expect is_close(source.lux_at(flat(0.5, 0.0)), pi / 2.0, 1e-6)
+  expect source.lux_at(flat(0.6, 0.0)) < 1e-12
 }
 
 test "lights add up" {
@@ -107,4 +108,61 @@ test "lights add up" {
   far = Source(vec3(0.0, 0.0, 2.0), Aim {}, bulb, 1000.0)
   expect total([], origin) == 0.0
   expect is_close(total([near, far], origin), 1250.0, 1e-6)
+}
+
+test "a meter that stands out is nearer to the light, and loses the cosine of its turn" {
+  source = Source(vec3(0.0, 0.0, 3.0), Aim {}, bulb, 1000.0)
+  (aim, cosine) = each(
+    (Aim {}, 1.0),
+    (Aim { pan: -60.0 }, 0.5),
+    (Aim { tilt: 60.0 }, 0.5),
+    (Aim { pan: 60.0, tilt: -60.0 }, 0.25),
+    (Aim { pan: 180.0 }, 0.0),
+  )
+
+  expect is_close(source.lux_at(Meter(vec3(0.0, 0.0, 1.0), aim)), 250.0 * cosine, 1e-6)
+}
+
+test "a meter that's edge-on to a wall of light sees half of it" {
+  wall = Source(vec3(0.0, 0.0, 1.0001), Aim {}, softbox(100.0, 100.0), 10_000.0)
+  aim = each(Aim { pan: 90.0 }, Aim { pan: -90.0, tilt: 33.0 }, Aim { tilt: -90.0 })
+  expect is_close(wall.lux_at(Meter(vec3(0.0, 0.0, 1.0), aim)), pi / 2.0, 1e-5)
+}
+
+test "a light gives nothing to a meter that's past it, or turned from all of it" {
+  source = Source(vec3(0.0, 0.0, 1.0), Aim {}, softbox(1.0, 1.0), 1000.0)
+  expect source.lux_at(Meter(vec3(0.0, 0.0, 2.0), Aim { pan: each(0.0, 180.0) })) == 0.0
+  expect source.lux_at(Meter(vec3(each(0.5, 0.6), 0.0, 0.5), Aim { pan: 90.0 })) == 0.0
+}
+
+test "a light on or behind the plane gives nothing to a meter that faces it" {
+  source = Source(vec3(0.0, 0.0, each(0.0, -1.0)), Aim { pan: 150.0 }, softbox(1.0, 1.0), 1000.0)
+  expect source.lux_at(Meter(vec3(0.0, 0.0, 2.0), Aim { pan: 180.0 })) == 0.0
+}
+
+// The last light pokes through the plane, so for some of these meters it's cut twice.
+test "a turned meter gets the sum of the patches that are in front of it and of the plane" {
+  (center, aim) = each(
+    (vec3(-1.2, 0.5, 1.5), Aim { pan: 50.0, tilt: -20.0 }),
+    (vec3(0.1, 1.0, 0.9), Aim { pan: 170.0, tilt: -70.0 }),
+    (vec3(-0.9, 0.1, 0.15), Aim { pan: 100.0, tilt: 10.0 }),
+  )
+
+  facing = Aim { pan: each(-60.0, 0.0, 20.0, 180.0), tilt: each(-15.0, 80.0) }
+  meter = Meter(vec3(0.1, 0.2, each(0.0, 0.8)), facing)
+  actual = Source(center, aim, softbox(0.6, 1.2), 1.0).lux_at(meter)
+  expected = lux_by_patches(center, aim, 0.6, 1.2, meter)
+  expect (actual - expected).abs() <= 1e-3 * expected + 2e-4
+  expect (actual == 0.0) == (expected == 0.0)
+}
+
+test "nor does a meter get more than that, wherever it stands and faces" (
+  light: AnyLight,
+  place: [Coordinate; 3],
+  facing: Aim,
+) {
+  most = pi * F64(light.candela) / light.shape.area()
+  for spot in [vec3(place[0], place[1], place[2].abs()), vec3(light.x, light.y, light.z.abs())] {
+    expect light.source().lux_at(Meter(spot, facing)) <= most * 1.000001
+  }
 }

@@ -5,6 +5,7 @@ import ./area { Area, Pixel }
 import ./bands { Scale }
 import ./exposure { Camera }
 import ./font { Font }
+import ./geometry { Meter }
 import ./grid { Grid, Resolution }
 import ./legend
 import ./markers
@@ -108,7 +109,7 @@ fn marked_readings(setup: Setup, camera: Camera) -> List<Int> {
 }
 
 fn reading_at(point: Point, setup: Setup, camera: Camera) -> Int? {
-  camera.thirds(setup.lux_at(point.spot(), camera.shutter))
+  camera.thirds(setup.lux_at(Meter.flat(point.spot()), camera.shutter))
 }
 
 fn draw_cells(edit picture: Picture, frame: Frame, grid: Grid, scale: Scale) {

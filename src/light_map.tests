@@ -23,7 +23,7 @@ test "each pixel has the color of the f-stop at its place, or is on a contour" {
     for x in 0..150 {
       spot = vec2(-1.49 + 0.02 * F64(x), 2.39 - 0.02 * F64(y))
       [here, right, below] = [spot, spot + vec2(0.02, 0.0), spot - vec2(0.0, 0.02)].map(
-        place => camera.thirds(illuminance.total(sources, place))
+        place => camera.thirds(illuminance.total(sources, Meter.flat(place)))
       ) else panic("there are 3")
       var color = scale.color(here)
       if (x < 149 and scale.band(right) != scale.band(here))
@@ -119,7 +119,7 @@ test "each cell's color, looked up in the legend, is the f-stop that the report 
         2.4 - 2.2 * (F64(y) + 0.5) / 73.0,
       ]
       marked = Setup { ..studio, points: [Point { name: "here", position }] }
-      thirds = camera.thirds(marked.lux_at(marked.points[0].spot(), camera.shutter))
+      thirds = camera.thirds(marked.lux_at(marked.points[0].meter(), camera.shutter))
       match meaning {
         "none" => expect thirds is none
         "less" => expect thirds is some(dim) and dim < lowest

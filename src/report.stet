@@ -2,7 +2,7 @@
 // between the points.
 import unicode
 import ./exposure { Camera }
-import ./geometry { Spot }
+import ./geometry { Meter }
 import ./illuminance { Lux, Source }
 import ./setup { Setup }
 
@@ -35,14 +35,14 @@ fn aimed_at(source: Source) -> Text {
 fn points_table(setup: Setup, sources: [Source], camera: Camera) -> Text {
   var rows: List<List<Text>> = [["#", "point", "lux", "EV", "f-stop", "lit by"]]
   for i, point in setup.points {
-    lux = illuminance.total(sources, point.spot())
+    lux = illuminance.total(sources, point.meter())
     rows.push([
       "{i + 1}",
       point.name,
       lux_text(lux),
       camera.exposure_value(lux).map(value => fixed(value, 1)) else "-",
       camera.suggestion(lux),
-      shares(setup, sources, point.spot(), lux),
+      shares(setup, sources, point.meter(), lux),
     ])
   }
 
@@ -54,11 +54,11 @@ fn lux_text(lux: Lux) -> Text {
   if lux < 0.01 { "<0.01" } else { lux.to_fixed(2) }
 }
 
-// Lists the lights that reach a spot, each with its part of the total.
-fn shares(setup: Setup, sources: [Source], spot: Spot, total: Lux) -> Text {
+// Lists the lights that reach a meter, each with its part of the total.
+fn shares(setup: Setup, sources: [Source], meter: Meter, total: Lux) -> Text {
   var parts = List<Text>()
   for i, light in setup.lights {
-    lux = sources[i].lux_at(spot)
+    lux = sources[i].lux_at(meter)
     if lux == 0.0 { continue }
     percent = 100.0 * lux / total
     parts.push("{light.name} {if percent < 1.0 { "<1" } else { percent.to_fixed(0) }}%")
@@ -69,7 +69,7 @@ fn shares(setup: Setup, sources: [Source], spot: Spot, total: Lux) -> Text {
 
 // Compares every pair of points.
 fn ratios_table(setup: Setup, sources: [Source]) -> Text {
-  luxes = setup.points.map(point => illuminance.total(sources, point.spot()))
+  luxes = setup.points.map(point => illuminance.total(sources, point.meter()))
   var rows: List<List<Text>> = [["brighter", "dimmer", "stops", "ratio"]]
   for i in 0..luxes.size {
     for j in i + 1..luxes.size {

@@ -3,7 +3,7 @@ import json { Json }
 import vectors { vec2, vec3 }
 import ./checked_math
 import ./exposure { Shutter }
-import ./geometry { Aim, Coordinate, Shape, Spot, Vec2 }
+import ./geometry { Aim, Coordinate, Meter, Shape, Spot, Vec2 }
 import ./illuminance { Lux, Source }
 import ./power { Power }
 
@@ -34,6 +34,8 @@ pub fn Point.spot(self) -> Spot {
 
   vec2(@position[0], @position[1])
 }
+
+pub fn Point.meter(self) -> Meter { Meter.flat(@spot()) }
 
 pub data Light {
   name: Name,
@@ -73,11 +75,11 @@ pub fn Setup.sources(self, shutter: Shutter) -> List<Source> {
 }
 
 // Returns the light from the whole setup. To meter many spots, work out its `sources` just once.
-pub fn Setup.lux_at(self, spot: Spot, shutter: Shutter) -> Lux {
+pub fn Setup.lux_at(self, meter: Meter, shutter: Shutter) -> Lux {
   // So no setup that's accepted can make a NaN, a negative amount of light or an infinite one.
   claim never panics except [checked_math.library_fault]
 
-  illuminance.total(@sources(shutter), spot)
+  illuminance.total(@sources(shutter), meter)
 }
 
 // Whether `more` has the lights of `fewer`, and one other at the index `at`.
@@ -91,21 +93,23 @@ pub proof fn adding_a_light_never_darkens(
   more: Setup,
   at: Size,
   shutter: Shutter,
-  spot: Spot,
+  meter: Meter,
 ) {
   require adds_a_light(fewer, more, at)
 
-  claim if fewer.lux_at(spot, shutter) returns before and more.lux_at(spot, shutter) returns after {
+  claim if fewer.lux_at(meter, shutter) returns before
+      and more.lux_at(meter, shutter) returns after {
     before <= after
   }
 
-  // If it's behind the plane, or faces away from the spot, the total there doesn't change at all.
-  claim if fewer.lux_at(spot, shutter) returns before and more.lux_at(spot, shutter) returns after {
-    if more.lights[at].source(shutter) returns added { before == after or added.may_reach(spot) }
+  // If it's behind the plane, or faces away from the meter, the total there doesn't change at all.
+  claim if fewer.lux_at(meter, shutter) returns before
+      and more.lux_at(meter, shutter) returns after {
+    if more.lights[at].source(shutter) returns added { before == after or added.may_reach(meter) }
   }
 
   if fewer.sources(shutter) returns before and more.sources(shutter) returns after {
-    illuminance.adding_a_light_never_darkens(before, after, at, spot)
+    illuminance.adding_a_light_never_darkens(before, after, at, meter)
   }
 }
 

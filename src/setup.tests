@@ -77,14 +77,16 @@ test "a light shines by its output and its power" {
     power: Power { level: -6 },
   }
 
-  expect light.source(exposure.usual_shutter).lux_at(vec2(1.0, 3.0)).is_near(1250.0, 0.01)
+  expect light.source(exposure.usual_shutter)
+    .lux_at(Meter.flat(vec2(1.0, 3.0)))
+    .is_near(1250.0, 0.01)
 }
 
 // The proofs allow a setup that gives no light at all, which this doesn't.
 test "each light that's added to the example brightens its first point" {
   studio = parse(portrait)
   count = each(0..3)
-  spot = studio.points[0].spot()
+  spot = studio.points[0].meter()
   fewer = Setup { ..studio, lights: studio.lights[..count] }
   more = Setup { ..studio, lights: studio.lights[..count + 1] }
   expect fewer.lux_at(spot, exposure.usual_shutter) < more.lux_at(spot, exposure.usual_shutter)

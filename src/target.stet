@@ -25,7 +25,7 @@ pub table Unreachable | message: Str {
 // Returns by how many third stops to raise every light. Moving them together keeps the ratios.
 fn shift_for(target: Target, setup: Setup, camera: Camera) -> Int {
   point = setup.points.first() else fail Unreachable.no_point
-  lux = setup.lux_at(point.spot(), camera.shutter)
+  lux = setup.lux_at(point.meter(), camera.shutter)
   metered = camera.thirds(lux) else fail Unreachable.no_light
   target.thirds - metered
 }

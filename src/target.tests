@@ -20,7 +20,7 @@ test "with the advised settings, the point meters at the target" {
     light.power = Power.read(lines[i + 1].cut_last(' ').1 else "") else panic("it's in range")
   }
 
-  lux = studio.lux_at(studio.points[0].spot(), exposure.usual_shutter)
+  lux = studio.lux_at(studio.points[0].meter(), exposure.usual_shutter)
   expect Camera {}.suggestion(lux) == "{wanted}"
 }
 
@@ -35,7 +35,7 @@ test "they do with any camera, for a mix of flashes and steady lights" {
     light.power = Power.read(lines[i + 1].cut_last(' ').1 else "") else panic("it's in range")
   }
 
-  expect camera.suggestion(studio.lux_at(studio.points[0].spot(), shutter)) == "{wanted}"
+  expect camera.suggestion(studio.lux_at(studio.points[0].meter(), shutter)) == "{wanted}"
 }
 
 expect setting(0) == "1/1"
