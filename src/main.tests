@@ -6,9 +6,24 @@ const portrait: Str = embed "../examples/portrait.json"
 // One steady light, which gives 4,000 lux at the point. That's f/4 at ISO 100 and 1/100 s.
 const lamp: Str = embed "../examples/lamp.json"
 
+// A subject two meters in front of the plane.
+const face: Str = embed "../examples/face.json"
+
+// Lights beside a subject, behind the plane, level with it and poking through it.
+const all_around: Str = embed "../test/setups/all_around.json"
+
 fn with_tool(scene: fn()) {
   files = [("portrait.json", portrait.bytes), ("lamp.json", lamp.bytes)]
   scenarios.run(main, autostart: false, files: files, scene)
+}
+
+// Runs the command on a setup, and expects it to print just this report.
+fn expect_report(studio: Str, options: Str, report: Str) {
+  with_tool(() => {
+    write_file("setup.json", studio)
+    expect run_command("setup.json {options}".trim())
+      == CommandResult { exit_code: 0, stdout: report }
+  })
 }
 
 fn refused(exit_code: u8, message: Str) -> CommandResult {
@@ -92,4 +107,72 @@ test "a mistake gets a message and an exit code" with scenarios {
     expect run_command("portrait.json --shutter 1/0").exit_code == 2
     expect run_command("--help").stdout.contains("usage")
   })
+}
+
+test "the report and the target use the readings of points that stand out and turn" with scenarios {
+  expect_report(
+    face,
+    "--target f/11",
+    """
+      ISO 100, 1/125 s
+
+      light  power  aimed at
+      key    1/8    2.00, 0.68
+      fill   1/8    -0.82, 1.60
+      back   1/8    0.00, 1.59
+      hair   1/8    nothing: its axis misses the plane
+
+      #  point           lux    EV  f-stop     lit by
+      1  lit cheek     21813  13.1  f/8        key 95%, fill 5%
+      2  shadow cheek   6396  11.3  f/4+1/3    fill 100%, hair <1%
+      3  backdrop      31261  13.6  f/8+2/3    key 15%, fill 7%, back 72%, hair 6%
+      4  hair          15826  12.6  f/5.6+2/3  key 1%, hair 99%
+
+      brighter   dimmer        stops  ratio
+      lit cheek  shadow cheek    1.8  3.4:1
+      backdrop   lit cheek       0.5  1.4:1
+      lit cheek  hair            0.5  1.4:1
+      backdrop   shadow cheek    2.3  4.9:1
+      hair       shadow cheek    1.3  2.5:1
+      backdrop   hair            1.0  2.0:1
+
+      light  power for f/11 at lit cheek
+      key    1/4
+      fill   1/4
+      back   1/4
+      hair   1/4
+
+      """,
+  )
+}
+
+test "only what's in front of both the meter and the plane counts" with scenarios {
+  expect_report(
+    all_around,
+    "",
+    """
+      ISO 100, 1/125 s
+
+      light   power  aimed at
+      side    1/1    nothing: its axis misses the plane
+      behind  1/1    nothing: it's behind the plane
+      level   1/1    nothing: it's behind the plane
+      poking  1/1    nothing: its axis misses the plane
+
+      #  point            lux   EV  f-stop     lit by
+      1  nose             112  5.5  f/0.5+2/3  side 100%
+      2  ear             1130  8.8  f/2        side 100%
+      3  nape             349  7.1  f/1        side 32%, poking 68%
+      4  into the plane     0    -  no light
+
+      brighter  dimmer          stops   ratio
+      ear       nose              3.3  10.1:1
+      nape      nose              1.6   3.1:1
+      nose      into the plane      -       -
+      ear       nape              1.7   3.2:1
+      ear       into the plane      -       -
+      nape      into the plane      -       -
+
+      """,
+  )
 }

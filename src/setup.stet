@@ -27,15 +27,27 @@ fn Plane.has(self, spot: Vec2) -> Bool { @left <= spot.x <= @right and @bottom <
 
 pub type Name = Text where not it.is_blank(), "can't be blank"
 
-pub data Point { name: Name, position: [Coordinate; 2] }
+// It's [x, y] on the plane, or [x, y, z] in front of it.
+pub type Position = List<Coordinate>
+  where 2 <= it.size <= 3, "has the wrong number of items",
+    it.size == 2 or it[2] >= 0.0, "z must be from 0 to 1000 meters"
 
+pub data Point { name: Name, position: Position, facing: Aim = Aim {} }
+
+// Returns where on the plane the point is, as the camera sees it.
 pub fn Point.spot(self) -> Spot {
   claim never panics
 
   vec2(@position[0], @position[1])
 }
 
-pub fn Point.meter(self) -> Meter { Meter.flat(@spot()) }
+fn Point.z(self) -> Coordinate { @position.get(2) else 0.0 }
+
+pub fn Point.meter(self) -> Meter {
+  claim never panics except [checked_math.library_fault]
+
+  Meter(vec3(@position[0], @position[1], @z()), @facing)
+}
 
 pub data Light {
   name: Name,

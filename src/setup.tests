@@ -48,6 +48,10 @@ test "each number is accepted up to its limit, and refused past it" {
     ("50", "360", "360.001"),
     (": 28", ": 0", ": -0.001"),
     (": 28", ": 10000", ": 10000.001"),
+    ("[1.1, 2.0]", "[1.1, 2.0, 0]", "[1.1, 2.0, -0.001]"),
+    ("[1.1, 2.0]", "[1.1, 2.0, 1000]", "[1.1, 2.0, 1000.001]"),
+    ("2.0]", `2.0], "facing": {"pan": -360}`, `2.0], "facing": {"pan": -360.001}`),
+    ("2.0]", `2.0], "facing": {"tilt": 360}`, `2.0], "facing": {"tilt": 360.001}`),
     (`"guide_number": 28`, `"candela": 0`, `"candela": -0.001`),
     (`"guide_number": 28`, `"candela": 1e9`, `"candela": 1000000000.001`),
   )
@@ -66,6 +70,23 @@ test "a point may be on any edge of the plane, and not past it" {
 
   expect refusal("[1.1, 2.0]", on_edge) == "accepted"
   expect refusal("[1.1, 2.0]", outside) == "a point is outside the plane's edges"
+}
+
+test "a point that stands out has three coordinates, and is still within the plane's edges" {
+  expect refusal("[1.1, 2.0]", each("[]", "[1.1]", "[1.1, 2.0, 1, 1]"))
+    == `"points[2].position": has the wrong number of items`
+  expect refusal("[1.1, 2.0]", "[1.1, 2.0, -1]")
+    == `"points[2].position": z must be from 0 to 1000 meters`
+  expect refusal("[1.1, 2.0]", "[1.1, 2.5, 1]") == "a point is outside the plane's edges"
+}
+
+test "a point lies flat on the plane unless it says otherwise" {
+  flat = each("[1.1, 2.0]", "[1.1, 2.0, 0]", `[1.1, 2.0], "facing": {}`)
+  expect parse(portrait.replace("[1.1, 2.0]", flat)).points[2].meter() == Meter.flat(vec2(1.1, 2.0))
+
+  turned = parse(portrait.replace("[1.1, 2.0]", `[1.1, 2.0, 0.5], "facing": {"pan": -90}`))
+  expect turned.points[2].meter().place == vec3(1.1, 2.0, 0.5)
+  expect turned.points[2].meter().facing == vec3(-1.0, 0.0, 0.0)
 }
 
 test "a light shines by its output and its power" {
