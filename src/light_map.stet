@@ -8,7 +8,7 @@ import ./font { Font }
 import ./geometry { Meter }
 import ./grid { Grid, Resolution }
 import ./legend
-import ./markers
+import ./markers { Marker }
 import ./picture { Picture }
 import ./ruler { Tick }
 import ./setup { Plane, Point, Setup }
@@ -51,7 +51,7 @@ pub fn draw(setup: Setup, camera: Camera, resolution: Resolution) -> Picture {
     }
   }
 
-  // The cells and the legend share one scale, and every marked point's f-stop is on it.
+  // The cells and the legend share one scale, and the f-stop at every marked spot is on it.
   claim before draw_cells(_, _, _, used) {
     any legend.rows(keyed, _, _) returned _ { keyed == used }
   }
@@ -88,8 +88,8 @@ pub fn draw(setup: Setup, camera: Camera, resolution: Resolution) -> Picture {
   under_title = title_top * font.dot + font.height()
   room = Area { left: 0, top: under_title, width: legend_left, height: height - under_title }
   rulers = marks.flat_map(mark => [mark.line, mark.lettering])
-  crosses = setup.points.map(point => pixel_at(point, frame, grid))
-  markers.draw(edit picture, crosses, room, rulers, font, paper)
+  marked = setup.points.map(point => marker_for(point, frame, grid))
+  markers.draw(edit picture, marked, room, rulers, font, paper)
   picture
 }
 
@@ -108,6 +108,7 @@ fn marked_readings(setup: Setup, camera: Camera) -> List<Int> {
   setup.points.filter_map(point => reading_at(point, setup, camera))
 }
 
+// The map shows the plane, so it's colored as if every point lay flat.
 fn reading_at(point: Point, setup: Setup, camera: Camera) -> Int? {
   camera.thirds(setup.lux_at(Meter.flat(point.spot()), camera.shutter))
 }
@@ -130,11 +131,13 @@ fn is_on_contour(grid: Grid, scale: Scale, column: Int, row: Int) -> Bool {
     or (row + 1 < grid.rows and scale.band(grid.thirds(column, row + 1)) != band)
 }
 
-fn pixel_at(point: Point, frame: Frame, grid: Grid) -> Pixel {
-  Pixel {
+fn marker_for(point: Point, frame: Frame, grid: Grid) -> Marker {
+  middle = Pixel {
     x: frame.left + grid.column_at(point.spot().x),
     y: frame.top + grid.row_at(point.spot().y),
   }
+
+  Marker { middle, symbol: if point.lies_flat() { :cross } else { :ring } }
 }
 
 // A ruler's tick, and where its line and its label are in the picture.

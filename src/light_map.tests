@@ -379,3 +379,57 @@ test "the title shows a shutter speed that has a capital E" {
   expect text_at(picture, frame_for(setup.parse(lamp).plane, 100).left, 8, Font { dot: 1 }, ink)
     .ends_with("-2 s")
 }
+
+test "a point that stands out or turns gets a ring in place of its cross" {
+  (z, pan, tilt, is_ring) = each(
+    (0.0, 0.0, 0.0, false),
+    (-0.0, -0.0, -0.0, false),
+    (0.001, 0.0, 0.0, true),
+    (0.0, -1.0, 0.0, true),
+    (0.0, 360.0, 0.0, true),
+    (0.0, 0.0, 1.0, true),
+  )
+
+  point = Point { name: "ear", position: [0.51, 1.99, z], facing: geometry.Aim { pan, tilt } }
+  picture = draw(Setup { ..setup.parse(portrait), points: [point] }, Camera {}, 150)
+  Frame { left, top, font, .. } = frame_for(setup.parse(portrait).plane, 150)
+  white = pixels_of(picture, shading.white)
+  rows = List.filled_by(7, y => {
+    List
+      .filled_by(7, x => if white.has((left + 97 + x, top + 17 + y)) { "#" } else { "." })
+      .join("")
+  })
+
+  expect rows.join(" ")
+    == if is_ring {
+      "..###.. .#...#. #.....# #.....# #.....# .#...#. ..###.."
+    } else {
+      "...#... ...#... ...#... ####### ...#... ...#... ...#..."
+    }
+
+  expect text_at(picture, left + 98, top + 6, font, shading.white) == "1"
+}
+
+// Either reading would change the scale, if it were the point's own that counted.
+test "apart from its ring, a point leaves the map as it would be if it lay flat" {
+  (x, z) = each((7.0, 0.9), (0.0, 0.95))
+  (resolution, dot) = each((100, 1), (501, 2))
+  plane = Plane { left: -0.05, right: 9.95, bottom: -0.05, top: 0.95 }
+  point = Point { name: "a", position: [x, 0.0] }
+  turned = Point { ..point, position: [x, 0.0, z], facing: geometry.Aim { pan: -30.0 } }
+  [flat, ringed] = [point, turned].map(marked => {
+    draw(Setup { ..setup.parse(lamp), plane, points: [marked] }, Camera { iso: 10_000 }, resolution)
+  }) else panic("there are 2")
+
+  expect (ringed.width, ringed.height) == (flat.width, flat.height)
+  expect ringed.ppm() != flat.ppm()
+  frame = frame_for(plane, resolution)
+  grid = Grid(plane, resolution, [], Camera {})
+  (middle_x, middle_y) = (frame.left + grid.column_at(x), frame.top + grid.row_at(0.0))
+  for row in 0..flat.height {
+    for column in 0..flat.width {
+      expect ringed.pixel(column, row) == flat.pixel(column, row)
+        or max((column - middle_x).abs(), (row - middle_y).abs()) <= 4 * dot
+    }
+  }
+}

@@ -43,6 +43,8 @@ pub fn Point.spot(self) -> Spot {
 
 fn Point.z(self) -> Coordinate { @position.get(2) else 0.0 }
 
+pub fn Point.lies_flat(self) -> Bool { @z() == 0.0 and @facing.pan == 0.0 and @facing.tilt == 0.0 }
+
 pub fn Point.meter(self) -> Meter {
   claim never panics except [checked_math.library_fault]
 
