@@ -74,6 +74,8 @@ pub fn Meter.flat(spot: Spot) -> Meter {
   Meter { place: vec3(spot.x, spot.y, 0.0), facing: vec3(0.0, 0.0, 1.0) }
 }
 
+pub fn Meter.is_flat(self) -> Bool { @place.z == 0.0 and @facing == vec3(0.0, 0.0, 1.0) }
+
 // Returns how far in front of the meter's surface a place is, which is negative behind it.
 pub fn Meter.depth_of(self, other: Vec3) -> F64 { @facing.dot(other - @place) }
 

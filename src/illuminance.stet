@@ -66,11 +66,8 @@ pub fn Source.lux_at(self, meter: Meter) -> Lux {
 
   if @is_behind_plane() or @facing.dot(meter.place - @center) <= 0.0 { return 0.0 }
 
-  // Every cell of a map sees the whole outline, so it's spared the cutting.
-  if @outline.all(corner => meter.depth_of(corner) >= 0.0) {
-    return @luminance * falloff(@outline, meter)
-  }
-
+  // The outline has been cut along the plane already.
+  if meter.is_flat() { return @luminance * falloff(@outline, meter) }
   @luminance * falloff(part_in_front(@outline, meter), meter)
 }
 
