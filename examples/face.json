@@ -15,9 +15,9 @@
      "output": {"guide_number": 28}, "power": "1/8"}
   ],
   "points": [
-    {"name": "lit cheek", "position": [-0.06, 1.6, 2], "facing": {"pan": -60}},
-    {"name": "shadow cheek", "position": [0.06, 1.6, 2], "facing": {"pan": 60}},
-    {"name": "backdrop", "position": [0, 1.6]},
-    {"name": "hair", "position": [0, 1.75, 1.95], "facing": {"pan": 180, "tilt": 60}}
+    {"name": "lit cheek", "position": [-0.06, 1.6, 2], "facing": {"pan": -60}, "want": "f/8"},
+    {"name": "shadow cheek", "position": [0.06, 1.6, 2], "facing": {"pan": 60}, "want": "f/4"},
+    {"name": "backdrop", "position": [0, 1.6], "want": "f/5.6"},
+    {"name": "hair", "position": [0, 1.75, 1.95], "facing": {"pan": 180, "tilt": 60}, "want": "f/8+1/3"}
   ]
 }

@@ -38,3 +38,16 @@ pub fn parse(text: Str) -> Thirds? {
 }
 
 pub proof fn label_reads_back(thirds: Thirds) { claim parse(label(thirds)) == thirds }
+
+// An f-stop that the user asks for.
+pub data Target { thirds: Thirds }
+
+pub Target is Shown {
+  fn text(self) -> Text { label(@thirds) }
+}
+
+pub Target is FromText {
+  misfit = "must be a standard f-stop, such as f/8 or f/5.6+1/3"
+
+  fn read(text: Str) -> Target? { Target { thirds: try parse(text) } }
+}

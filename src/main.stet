@@ -3,11 +3,12 @@ import cli
 import io
 import system
 import ./exposure { Camera, Iso, Shutter }
+import ./f_stop { Target }
 import ./grid { Resolution }
 import ./light_map
 import ./report
 import ./setup
-import ./target { Target }
+import ./target
 
 // Plans studio lighting: meters the marked points of a setup file, and maps the light.
 data Options {

@@ -6,7 +6,7 @@ const portrait: Str = embed "../examples/portrait.json"
 // One steady light, which gives 4,000 lux at the point. That's f/4 at ISO 100 and 1/100 s.
 const lamp: Str = embed "../examples/lamp.json"
 
-// A subject two meters in front of the plane.
+// A subject two meters in front of the plane, with a want at each point.
 const face: Str = embed "../examples/face.json"
 
 // Lights beside a subject, behind the plane, level with it and poking through it.

@@ -3,6 +3,7 @@ import json { Json }
 import vectors { vec2, vec3 }
 import ./checked_math
 import ./exposure { Shutter }
+import ./f_stop { Target }
 import ./geometry { Aim, Coordinate, Meter, Shape, Spot, Vec2 }
 import ./illuminance { Lux, Source }
 import ./power { Power }
@@ -32,7 +33,12 @@ pub type Position = List<Coordinate>
   where 2 <= it.size <= 3, "has the wrong number of items",
     it.size == 2 or it[2] >= 0.0, "z must be from 0 to 1000 meters"
 
-pub data Point { name: Name, position: Position, facing: Aim = Aim {} }
+pub data Point {
+  name: Name,
+  position: Position,
+  facing: Aim = Aim {},
+  want: Target? = none,  // What --solve should make it read.
+}
 
 // Returns where on the plane the point is, as the camera sees it.
 pub fn Point.spot(self) -> Spot {
@@ -58,6 +64,7 @@ pub data Light {
   shape: Shape,
   output: Output,
   power: Power = power.full,
+  locked: Bool = false,  // Whether --solve has to leave its power alone.
 }
 
 // What a light gives straight ahead at full power, with its softbox or reflector on.

@@ -89,6 +89,17 @@ test "a point lies flat on the plane unless it says otherwise" {
   expect turned.points[2].meter().facing == vec3(-1.0, 0.0, 0.0)
 }
 
+test "a point may have a want, and a light may be locked" {
+  wanting = portrait.replace("2.0]", `2.0], "want": "f/5.6+1/3"`)
+  studio = parse(wanting.replace(`"1/8"`, `"1/8", "locked": true`))
+  expect studio.points.map(point => point.want?.thirds) == [none, none, 16]
+  expect studio.lights.map(light => light.locked) == [true, false, false]
+
+  expect refusal("2.0]", `2.0], "want": "f/6.3"`)
+    == `"points[2].want": must be a standard f-stop, such as f/8 or f/5.6+1/3`
+  expect refusal(`"1/8"`, `"1/8", "locked": "yes"`).starts_with(`"lights[0].locked": `)
+}
+
 test "a light shines by its output and its power" {
   light = Light {
     name: "lamp",

@@ -1,21 +1,9 @@
 // Works out the power settings that give a wanted f-stop at the first marked point.
 import unicode
 import ./exposure { Camera }
-import ./f_stop { Thirds }
+import ./f_stop { Target }
 import ./power { Level, Power }
 import ./setup { Setup }
-
-pub data Target { thirds: Thirds }
-
-pub Target is Shown {
-  fn text(self) -> Text { f_stop.label(@thirds) }
-}
-
-pub Target is FromText {
-  misfit = "must be a standard f-stop, such as f/8 or f/5.6+1/3"
-
-  fn read(text: Str) -> Target? { Target { thirds: try f_stop.parse(text) } }
-}
 
 pub table Unreachable | message: Str {
   no_point            | "--target needs a marked point"
