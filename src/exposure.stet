@@ -55,6 +55,11 @@ pub fn Camera.thirds(self, lux: Lux) -> Int? {
   nearest_third((try @exposure_value(lux)) + log2(@shutter.seconds))
 }
 
+// Returns the f-stop for one lux, in third stops from f/1, without rounding it.
+pub fn Camera.thirds_of_one_lux(self) -> F64 {
+  3.0 * (F64(@iso) / calibration * @shutter.seconds).log2()
+}
+
 fn nearest_third(stops: F64) -> Int {
   (3.0 * stops).round_half_ceiling().to_int() else panic("an illuminance is finite")
 }

@@ -1,0 +1,44 @@
+// The power dials that --solve may turn: one for each unlocked light, in the setup's order.
+import ./power { Level, Power }
+import ./setup { Light, Setup }
+
+pub const count = 6
+
+pub type Dial = Int where 0 <= it < count
+
+// Where each dial stands. With fewer unlocked lights, the spare dials do nothing.
+pub type Levels = [Level; count]
+
+pub const lowest: Levels = [power.lowest; count]
+pub const highest: Levels = [power.highest; count]
+
+pub fn needed_by(lights: [Light]) -> Int { lights.count(light => not light.locked) }
+
+// Returns the powers that the setup gives its unlocked lights.
+pub fn written(studio: Setup) -> Levels {
+  require needed_by(studio.lights) <= count
+
+  var levels = highest
+  for dial, light in studio.lights.filter(light => not light.locked) {
+    levels[dial] = light.power.level
+  }
+
+  levels
+}
+
+// Returns the setup with other powers for its unlocked lights.
+pub fn turned_to(levels: Levels, studio: Setup) -> Setup {
+  require needed_by(studio.lights) <= count
+
+  var lights = List<Light>(), dial = 0
+  for light in studio.lights {
+    if light.locked {
+      lights.push(light)
+    } else {
+      lights.push(Light { ..light, power: Power { level: levels[dial] } })
+      dial += 1
+    }
+  }
+
+  Setup { ..studio, lights }
+}

@@ -1,0 +1,86 @@
+import ./geometry { Disc }
+
+const face: [u8] = embed "../examples/face.json"
+
+fn reported(studio: Setup, levels: Levels, meter: Meter, camera: Camera) -> Int {
+  camera.thirds(dials.turned_to(levels, studio).lux_at(meter, camera.shutter)) else unlit
+}
+
+test "a gauge reads as the report would, at any powers and with any lights locked" (
+  levels: Levels,
+  locks: [Bool; 4],
+  iso: exposure.Iso,
+  want: Thirds,
+) {
+  var studio = setup.parse(face)
+  for i, edit light in studio.lights { light.locked = locks[i] }
+  studio.lights[1].output = :candela(5000.0)
+  shutter = exposure.Shutter.read(each("1/125", "2")) else panic("it's a shutter speed")
+  camera = Camera { iso, shutter }
+  for point in studio.points {
+    gauge = Gauge(point.meter(), want, studio, camera)
+    expected = reported(studio, levels, point.meter(), camera)
+    expect gauge.excess(levels) == expected - want
+    expect gauge.reading(levels) == expected
+  }
+}
+
+test "so it does for any lights at all" (lights: [Light; 6], levels: Levels, facing: geometry.Aim) {
+  studio = Setup { ..setup.parse(face), lights }
+  meter = setup.Point { name: "a", position: [0.0, 1.0, 0.5], facing }.meter()
+  expect Gauge(meter, 0, studio, Camera {}).excess(levels)
+    == reported(studio, levels, meter, Camera {})
+}
+
+fn lamp(candela: F64, locked: Bool) -> Light {
+  Light {
+    name: "lamp",
+    position: [0.0, 1.6, 1.0],
+    shape: :strobe(Disc { diameter: 0.1 }),
+    output: :candela(candela),
+    locked,
+  }
+}
+
+test "and on each side of the edge of a third, where the order of adding decides" {
+  base = setup.parse(face)
+  meter = base.points[2].meter()
+  thirds = each(0..24)
+  edge = ((F64(thirds) - 0.5) / 3.0).exp2() * 250.0 * 125.0 / 100.0
+  candela = edge / lamp(1.0, true).source(exposure.usual_shutter).lux_at(meter)
+
+  var seen = Set<Int>()
+  for step in -100..=100 {
+    nudged = 0.4 * candela * (1.0 + F64(step) * 2e-16)
+    lights = [(0.1 * candela, false), (nudged, true), (0.2 * candela, false), (0.3 * candela, true)]
+    studio = Setup { ..base, lights: lights.map(((output, locked)) => lamp(output, locked)) }
+    expected = reported(studio, dials.highest, meter, Camera {})
+    expect Gauge(meter, 0, studio, Camera {}).excess(dials.highest) == expected
+    seen.add(expected)
+  }
+
+  expect seen == Set.of([thirds - 1, thirds])
+}
+
+// The search relies on this.
+test "turning a dial up never lowers a reading" (lights: [Light; 6], levels: Levels, dial: Dial) {
+  base = setup.parse(face)
+  for studio in [base, Setup { ..base, lights }] {
+    gauge = Gauge(base.points[2].meter(), 0, studio, Camera {})
+    var turned = levels, readings = List<Int>()
+    for level in power.lowest..=power.highest {
+      turned[dial] = level
+      readings.push(gauge.excess(turned))
+    }
+
+    expect readings.is_sorted()
+  }
+}
+
+test "no light at all reads lower than the faintest light" {
+  base = setup.parse(face)
+  gauge =
+    Gauge(base.points[2].meter(), 0, Setup { ..base, lights: [lamp(1e-322, false)] }, Camera {})
+  expect gauge.excess(dials.lowest) == unlit
+  expect unlit < gauge.excess(dials.highest) < -3000
+}
