@@ -1,0 +1,99 @@
+// Finds the best setting of the dials, by branch and bound. Six dials have 482 million settings, so
+// it takes them a range at a time. Light only adds, so a range's readings lie between those at its
+// two ends. A range that couldn't beat the best setting so far is dropped, and any other is halved.
+import ./dials { Dial, Levels }
+import ./gauge { Gauge }
+import ./power { Level }
+
+// What a setting is judged by, in order: each want's miss, the thirds of change from the written
+// powers, and then the powers themselves. At the first difference, the lower number wins.
+type Rank = List<Int>
+
+// A setting, and by how much each wanted point reads over its want there.
+data Metered { levels: Levels, excesses: List<Int> }
+
+data Best { levels: Levels, rank: Rank }
+
+data Problem { gauges: [Gauge], written: Levels }
+
+pub fn best_levels(gauges: [Gauge], written: Levels) -> Levels {
+  problem = Problem { gauges, written }
+  start = problem.meter(written)
+  var best = Best { levels: written, rank: problem.bound(start, start) }
+  low = problem.meter(dials.lowest)
+  high = problem.meter(dials.highest)
+  problem.improve(edit best, low, high, problem.bound(low, high))
+  best.levels
+}
+
+fn Problem.meter(self, levels: Levels) -> Metered {
+  Metered { levels, excesses: @gauges.map(gauge => gauge.excess(levels)) }
+}
+
+// Tries every setting from `low` to `high` against the best so far.
+fn Problem.improve(self, edit best: Best, low: Metered, high: Metered, bound: Rank) {
+  if not wins(bound, best.rank) { return }
+  dial = @dial_to_halve(low, high) else {
+    best = Best { levels: low.levels, rank: bound }
+    return
+  }
+
+  middle = (low.levels[dial] + high.levels[dial]).floor_div(2)
+  dim_high = @meter(turned(high.levels, dial, middle))
+  bright_low = @meter(turned(low.levels, dial, middle + 1))
+  dim_bound = @bound(low, dim_high)
+  bright_bound = @bound(bright_low, high)
+
+  // The likelier half goes first, since what it finds may rule out the other.
+  if wins(bright_bound, dim_bound) {
+    @improve(edit best, bright_low, high, bright_bound)
+    @improve(edit best, low, dim_high, dim_bound)
+  } else {
+    @improve(edit best, low, dim_high, dim_bound)
+    @improve(edit best, bright_low, high, bright_bound)
+  }
+}
+
+fn turned(take levels: Levels, dial: Dial, level: Level) -> Levels {
+  levels[dial] = level
+  levels
+}
+
+// Returns the least that each part of a rank can be, from `low` to `high`. If they're the same
+// setting, that's its rank.
+fn Problem.bound(self, low: Metered, high: Metered) -> Rank {
+  var change = 0
+  for dial, level in @written {
+    change += distance(level, low.levels[dial], high.levels[dial])
+  }
+
+  var bound = Rank()
+  bound.reserve(@gauges.size + 1 + dials.count)
+  for i, least in low.excesses { bound.push(distance(0, least, high.excesses[i])) }
+  bound.push(change)
+  for level in low.levels { bound.push(level) }
+  bound
+}
+
+// Returns how far a number is outside a range.
+fn distance(number: Int, low: Int, high: Int) -> Int { max(max(low - number, number - high), 0) }
+
+fn wins(rank: Rank, other: Rank) -> Bool { rank < other }
+
+// Returns none if the range is down to one setting. Any other dial would give the same answer, but
+// it's far quicker to take the one that most moves the first reading that's still open.
+fn Problem.dial_to_halve(self, low: Metered, high: Metered) -> Dial? {
+  var open = 0
+  while open < @gauges.size and low.excesses[open] == high.excesses[open] { open += 1 }
+
+  var chosen: Dial? = none, widest = 0.0
+  for dial in 0..dials.count {
+    (from, to) = (low.levels[dial], high.levels[dial])
+    if from == to { continue }
+    swing =
+      @gauges.get(open).map(gauge => gauge.lux_from(dial, to) - gauge.lux_from(dial, from)) else 0.0
+    if chosen is none or swing > widest { (chosen, widest) = (dial, swing) }
+  }
+
+  chosen
+}
