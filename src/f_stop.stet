@@ -23,6 +23,9 @@ pub fn thirds_suffix(thirds: Int) -> Str {
 // Returns a label such as "f/5.6+1/3".
 pub fn label(thirds: Thirds) -> Text { "f/{series[(thirds - widest) / 3]}{thirds_suffix(thirds)}" }
 
+// Returns a number of thirds in stops, such as "1.7".
+pub fn stops_text(thirds: Int) -> Text { (F64(thirds) / 3.0).to_fixed(1) }
+
 // Returns the count that has this label, or none if none does.
 pub fn parse(text: Str) -> Thirds? {
   claim if result is some(thirds) { label(thirds) == text }

@@ -28,10 +28,8 @@ pub fn advice(target: Target, setup: Setup, camera: Camera) -> Text {
 fn setting(level: Int) -> Text {
   if Level.of(level) is some(possible) { return "{Power { level: possible }}" }
   if level > power.highest {
-    "out of range: {stops(level - power.highest)} stops over full power"
+    "out of range: {f_stop.stops_text(level - power.highest)} stops over full power"
   } else {
-    "out of range: {stops(power.lowest - level)} stops under {Power { level: power.lowest }}"
+    "out of range: {f_stop.stops_text(power.lowest - level)} stops under {Power { level: power.lowest }}"
   }
 }
-
-fn stops(thirds: Int) -> Text { (F64(thirds) / 3.0).to_fixed(1) }
