@@ -8,6 +8,7 @@ import ./grid { Resolution }
 import ./light_map
 import ./report
 import ./setup
+import ./solve
 import ./target
 
 // Plans studio lighting: meters the marked points of a setup file, and maps the light.
@@ -16,9 +17,10 @@ data Options {
   iso: Iso = 100,  // the camera's ISO
   shutter: Shutter = exposure.usual_shutter,  // the shutter speed, in seconds
   target: Target?,  // also print the power settings that give this f-stop at the first point
+  solve: Bool,  // find the powers that best meet the points' wants, and use those
   map: cli.File?,  // save a false-color map of the plane, as a PPM
   size: Resolution = 800,  // the map's pixels along the plane's longer side
-}
+} where not solve or target is none, "--solve and --target can't be used together"
 
 Options is cli.Cli {
   setup as "SETUP"
@@ -45,10 +47,16 @@ fn run(options: Options) {
   claim before io.save(path, _, _) { io.is_same_file(path, options.setup.path()) returned false }
 
   bytes = io.read(options.setup.path()) catch e { fail Failure.read_failed("{e}") }
-  studio = setup.parse(bytes) catch e { fail Failure.bad_setup("{options.setup.text()}: {e}") }
+  written = setup.parse(bytes) catch e { fail Failure.bad_setup("{options.setup.text()}: {e}") }
   camera = Camera { iso: options.iso, shutter: options.shutter }
+  studio = if options.solve {
+    solve.solved(written, camera) catch e { fail Failure.bad_setup(e.message()) }
+  } else {
+    written
+  }
 
   var text = report.text(studio, camera)
+  if options.solve { text.add("\n{solve.misses_table(studio, camera)}") }
   if options.target is some(wanted) {
     advice = target.advice(wanted, studio, camera) catch e { fail Failure.bad_setup(e.message) }
     text.add("\n{advice}")
