@@ -55,9 +55,9 @@ pub fn Camera.thirds(self, lux: Lux) -> Int? {
   nearest_third((try @exposure_value(lux)) + log2(@shutter.seconds))
 }
 
-// Returns the f-stop for one lux, in third stops from f/1, without rounding it.
-pub fn Camera.thirds_of_one_lux(self) -> F64 {
-  3.0 * (F64(@iso) / calibration * @shutter.seconds).log2()
+// Returns where the third that reads f/1 begins, which is half a third under f/1 itself.
+pub fn Camera.least_lux_for_f1(self) -> F64 {
+  calibration / F64(@iso) / @shutter.seconds * (-1.0 / 6.0).exp2()
 }
 
 fn nearest_third(stops: F64) -> Int {

@@ -11,8 +11,8 @@ import ./setup { Light, Setup }
 // The reading that stands for no light. It's further from any want than a real one can be.
 const unlit = -20_000
 
-// How near to the edge of a third, in thirds, an estimate is no longer trusted. Adding in another
-// order moves it by under 1e-15 for each light, and the logarithms by under 1e-11.
+// The fraction by which an estimate may be off. Adding in another order moves it by under 1e-15 for
+// each light, and the report's logarithms are good to 1e-11.
 const doubt = 1e-6
 
 const level_count = power.highest - power.lowest + 1
@@ -26,7 +26,7 @@ pub type Gauge {
   parts: List<Part>,                           // In the setup's order.
   by_dial: [[Lux; level_count]; dials.count],  // From the lowest level up.
   locked_lux: F64,
-  thirds_of_one_lux: F64,
+  least_for_f1: F64,  // In lux.
 }
 
 pub fn Gauge.new(meter: Meter, want: Thirds, studio: Setup, camera: Camera) -> Gauge {
@@ -38,7 +38,7 @@ pub fn Gauge.new(meter: Meter, want: Thirds, studio: Setup, camera: Camera) -> G
     parts: [],
     by_dial: [[0.0; level_count]; dials.count],
     locked_lux: 0.0,
-    thirds_of_one_lux: camera.thirds_of_one_lux(),
+    least_for_f1: camera.least_lux_for_f1(),
   }
 
   var dial = 0
@@ -75,12 +75,17 @@ pub fn Gauge.excess(self, levels: Levels) -> Int {
 fn Gauge.estimate(self, levels: Levels) -> Int? {
   var lux = @locked_lux
   for dial, level in levels { lux += @lux_from(dial, level) }
-  if lux == 0.0 { return unlit }
 
-  thirds = 3.0 * lux.log2() + @thirds_of_one_lux
-  nearest = (thirds + 0.5).floor()
-  if (thirds - nearest).abs() < 0.5 - doubt { nearest.to_int() } else { none }
+  // A third of a stop doubles the cube, so its exponent counts thirds with no call for a logarithm.
+  ratio = lux / @least_for_f1
+  cube = ratio * ratio * ratio
+  if cube < 1e-300 { return none }
+  thirds = exponent_of(cube * (1.0 - doubt))
+  if thirds == exponent_of(cube * (1.0 + doubt)) { thirds } else { none }
 }
+
+// Returns the whole part of a positive, normal number's base-two logarithm.
+fn exponent_of(number: F64) -> Int { Int(number.bits() >> 52) - 1023 }
 
 // Adds the lights in the report's order, so that even the rounding is the same.
 fn Gauge.reading(self, levels: Levels) -> Int {

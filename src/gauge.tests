@@ -25,7 +25,17 @@ test "a gauge reads as the report would, at any powers and with any lights locke
   }
 }
 
-test "so it does for any lights at all" (lights: [Light; 6], levels: Levels, facing: geometry.Aim) {
+test "the estimate serves for ordinary light" {
+  studio = setup.parse(face)
+  gauge = Gauge(studio.points[0].meter(), 0, studio, Camera {})
+  expect gauge.estimate(dials.written(studio)) == 18
+}
+
+test "a gauge reads as the report would for any lights at all" (
+  lights: [Light; 6],
+  levels: Levels,
+  facing: geometry.Aim,
+) {
   studio = Setup { ..setup.parse(face), lights }
   meter = setup.Point { name: "a", position: [0.0, 1.0, 0.5], facing }.meter()
   expect Gauge(meter, 0, studio, Camera {}).excess(levels)
@@ -83,4 +93,16 @@ test "no light at all reads lower than the faintest light" {
     Gauge(base.points[2].meter(), 0, Setup { ..base, lights: [lamp(1e-322, false)] }, Camera {})
   expect gauge.excess(dials.lowest) == unlit
   expect unlit < gauge.excess(dials.highest) < -3000
+}
+
+test "light of any magnitude reads as in the report, with the most extreme cameras" {
+  base = setup.parse(face)
+  meter = base.points[2].meter()
+  shutter = exposure.Shutter.read(each("1e-6", "1e6")) else panic("it's a shutter speed")
+  camera = Camera { iso: each(1, 10_000_000), shutter }
+  for exponent in -323..=9 {
+    studio = Setup { ..base, lights: [lamp((10.0).pow(F64(exponent)), true)] }
+    expect Gauge(meter, 0, studio, camera).excess(dials.highest)
+      == reported(studio, dials.highest, meter, camera)
+  }
 }
