@@ -1,6 +1,10 @@
 #!/bin/sh
-# Checks that $PROGRAM solves six unlocked lights and eight wants within five seconds.
+# Checks that $PROGRAM solves six unlocked lights and eight wants in time.
 set -eu
+
+# `stet test` gives scripts a development build, whose search is about ten times slower. So this
+# stands for the five seconds that slow/solve_speed.sh holds the optimized build to.
+seconds=${SOLVE_SECONDS:-50}
 
 # Prints a strobe at x = $1, with the guide number $2, that's locked if $3 is true.
 strobe() {
@@ -26,8 +30,8 @@ for locked_count in 0 1000; do
   } > setup.json
 
   # The limit is on processor time, since other scripts run beside this one.
-  (ulimit -t 5; exec "$PROGRAM" setup.json --solve > out) ||
-    { echo "with $locked_count locked lights, --solve failed or took over five seconds"; exit 1; }
+  (ulimit -t "$seconds"; exec "$PROGRAM" setup.json --solve > out) ||
+    { echo "with $locked_count locked lights, --solve failed or took over $seconds s"; exit 1; }
 
   tail -n 3 out > last_rows
   diff - last_rows <<'END'
