@@ -77,7 +77,11 @@ pub fn Meter.flat(spot: Spot) -> Meter {
 pub fn Meter.is_flat(self) -> Bool { @place.z == 0.0 and @facing == vec3(0.0, 0.0, 1.0) }
 
 // Returns how far in front of the meter's surface a place is, which is negative behind it.
-pub fn Meter.depth_of(self, other: Vec3) -> F64 { @facing.dot(other - @place) }
+pub fn Meter.depth_of(self, other: Vec3) -> F64 {
+  claim if is_within(other, 1e6) { result.abs() <= 1e7 }
+
+  @facing.dot(other - @place)
+}
 
 // The flat face that a light shines from.
 pub type Shape = softbox(Rectangle) | strobe(Disc)

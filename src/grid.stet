@@ -67,6 +67,9 @@ fn Grid.meter(self, cell: Int, sources: [Source], camera: Camera) -> i16? {
 // Returns the middle of a cell.
 pub fn Grid.spot(self, column: Int, row: Int) -> Spot {
   require 0 <= column < @columns, 0 <= row < @rows
+
+  // The type says this too, but the proofs above only find it here.
+  claim result.x.abs() <= 1e4 and result.y.abs() <= 1e4
   claim never panics
 
   vec2(

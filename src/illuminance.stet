@@ -35,22 +35,44 @@ pub fn Source.new(center: Vec3, aim: Aim, shape: Shape, candela: F64) -> Source 
 fn part_in_front(polygon: [Vec3], meter: Meter) -> List<Vec3> {
   proved require every corner in polygon { is_within(corner, 1e6) }
   claim every corner in result { is_within(corner, 1e8) }
+  claim if every corner in polygon { is_within(corner, 5e4) } {
+    every corner in result { is_within(corner, 1e6) }
+  }
 
   var kept = List<Vec3>()
   for i, from in polygon {
     invariant every corner in kept { is_within(corner, 1e8) }
+    invariant if every corner in polygon { is_within(corner, 5e4) } {
+      every corner in kept { is_within(corner, 1e6) }
+    }
 
     to = polygon[(i + 1) % polygon.size]
     (from_depth, to_depth) = (meter.depth_of(from), meter.depth_of(to))
     if from_depth > 0.0 { kept.push(from) }
     if (from_depth > 0.0) != (to_depth > 0.0) {
-      // Rounding can leave the crossing just off the surface, so it's moved back there.
-      crossing = from.mix(to, from_depth / (from_depth - to_depth))
-      kept.push(crossing - meter.facing * meter.depth_of(crossing))
+      kept.push(crossing(from, to, fraction_to_zero(from_depth, to_depth), meter))
     }
   }
 
   kept
+}
+
+// Returns how far along an edge its depth is zero.
+fn fraction_to_zero(from: F64, to: F64) -> F64 {
+  proved require from.abs() <= 1e7, to.abs() <= 1e7, (from > 0.0) != (to > 0.0)
+  claim 0.0 <= result <= 1.0
+
+  from / (from - to)
+}
+
+fn crossing(from: Vec3, to: Vec3, fraction: F64, meter: Meter) -> Vec3 {
+  proved require is_within(from, 1e6), is_within(to, 1e6), 0.0 <= fraction <= 1.0
+  claim is_within(result, 1e8)
+  claim if is_within(from, 5e4) and is_within(to, 5e4) { is_within(result, 1e6) }
+
+  // Rounding can leave this just off the meter's surface, so it's moved back there.
+  place = from.mix(to, fraction)
+  place - meter.facing * meter.depth_of(place)
 }
 
 pub fn Source.is_behind_plane(self) -> Bool { @center.z <= 0.0 }
@@ -100,7 +122,9 @@ fn edge_term(from: Vec3, to: Vec3, meter: Meter) -> F64 {
   if length == 0.0 { return 0.0 }
 
   // The length of a very short normal is rounded coarsely, and may come out less than a part of it.
-  cosine = (normal.dot(meter.facing) / length).clamp(-1.0, 1.0)
+  along = normal.dot(meter.facing)
+  prove along.abs() <= 1e20 and length > 0.0
+  cosine = (along / length).clamp(-1.0, 1.0)
   checked_math.atan2(length, (from - meter.place).dot(to - meter.place)) * cosine
 }
 
