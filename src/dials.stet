@@ -12,6 +12,10 @@ pub type Levels = [Level; count]
 pub const lowest: Levels = [power.lowest; count]
 pub const highest: Levels = [power.highest; count]
 
+pub spec fn are_in_order(low: Levels, high: Levels) -> Bool {
+  every dial in 0..count { low[dial] <= high[dial] }
+}
+
 pub fn needed_by(lights: [Light]) -> Int { lights.count(light => not light.locked) }
 
 // Returns the powers that the setup gives its unlocked lights.

@@ -70,6 +70,23 @@ pub fn Gauge.excess(self, levels: Levels) -> Int {
   (@estimate(levels) else @reading(levels)) - @want
 }
 
+pub spec fn Gauge.excess_at(self, levels: Levels) -> Int {
+  opaque
+  @known_excess(levels) else 0
+}
+
+// To a proof, this is none where `excess` would panic.
+fn Gauge.known_excess(self, levels: Levels) -> Int? { @excess(levels) }
+
+// Whether turning dials up never lowers the reading. The prover can't follow `log2`.
+pub spec fn Gauge.keeps_order(self) -> Bool {
+  every low: Levels {
+    every high: Levels {
+      if dials.are_in_order(low, high) { @excess_at(low) <= @excess_at(high) }
+    }
+  }
+}
+
 // This takes the same time however many lights are locked, but it rounds in its own way. So it
 // returns none if that could matter.
 fn Gauge.estimate(self, levels: Levels) -> Int? {
