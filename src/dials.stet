@@ -30,12 +30,28 @@ pub fn written(studio: Setup) -> Levels {
   levels
 }
 
+// Whether a light is as it was, apart from its power if it's unlocked.
+spec fn is_same_light(before: Light, after: Light) -> Bool {
+  identical(after, if before.locked { before } else { Light { ..before, power: after.power } })
+}
+
+pub spec fn differ_only_in_unlocked_powers(before: Setup, after: Setup) -> Bool {
+  identical(after.plane, before.plane)
+    and identical(after.points, before.points)
+    and after.lights.size == before.lights.size
+    and every i, light in before.lights { is_same_light(light, after.lights[i]) }
+}
+
 // Returns the setup with other powers for its unlocked lights.
 pub fn turned_to(levels: Levels, studio: Setup) -> Setup {
   require needed_by(studio.lights) <= count
+  claim differ_only_in_unlocked_powers(studio, result)
 
   var lights = List<Light>(), dial = 0
-  for light in studio.lights {
+  for at, light in studio.lights {
+    invariant lights.size == at
+    invariant every i in 0..at { is_same_light(studio.lights[i], lights[i]) }
+
     if light.locked {
       lights.push(light)
     } else {

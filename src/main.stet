@@ -41,6 +41,25 @@ fn run(options: Options) {
   claim before report.text(_, used) { is_chosen(used, options) }
   claim before target.advice(stop, _, used) { is_chosen(used, options) and stop == options.target }
   claim before light_map.draw(_, used, size) { is_chosen(used, options) and size == options.size }
+  claim before solve.solved(_, used) { is_chosen(used, options) and options.solve }
+  claim before solve.misses_table(_, used) { is_chosen(used, options) }
+
+  // With --solve, they're all for the powers that it found.
+  claim before report.text(shown, _) {
+    if options.solve {
+      any solve.solved(_, _) returned found { identical(shown, found) }
+    }
+  }
+
+  claim before light_map.draw(shown, _, _) {
+    if options.solve {
+      any solve.solved(_, _) returned found { identical(shown, found) }
+    }
+  }
+
+  claim before solve.misses_table(shown, _) {
+    any solve.solved(_, _) returned found { identical(shown, found) }
+  }
 
   // The one file that's written is the map, once it has been found not to be the setup file.
   claim never uses files except [files.read, io.save]

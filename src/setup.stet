@@ -52,6 +52,7 @@ fn Point.z(self) -> Coordinate { @position.get(2) else 0.0 }
 pub fn Point.lies_flat(self) -> Bool { @z() == 0.0 and @facing.pan == 0.0 and @facing.tilt == 0.0 }
 
 pub fn Point.meter(self) -> Meter {
+  claim identical(result.place, vec3(@position[0], @position[1], @position.get(2) else 0.0))
   claim never panics except [checked_math.library_fault]
 
   Meter(vec3(@position[0], @position[1], @z()), @facing)

@@ -22,6 +22,8 @@ pub fn Unsolvable.message(self) -> Text {
 
 // Returns the setup with the found powers written into it.
 pub fn solved(studio: Setup, camera: Camera) -> Setup {
+  claim if succeeds { dials.differ_only_in_unlocked_powers(studio, result) }
+
   check_wants(studio, camera)
   unlocked = dials.needed_by(studio.lights)
   if unlocked > dials.count { fail Unsolvable.too_many_unlocked(unlocked) }
