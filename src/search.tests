@@ -79,7 +79,7 @@ test "so do three dials" (lamps: [Lamp; 3], wishes: [Wish; 3]) {
   expect found(lights, wishes).map(level => Int(level)) == by_trying_all(lights, wishes) + [0, 0, 0]
 }
 
-// At full power, this lamp gives f/8 less a hair.
+// At full power, this lamp gives f/8, which is 18 thirds.
 fn plain_lamp(level: Level) -> Light { Lamp { x: 0, strength: 1, level }.light(false) }
 
 fn wanting(wants: [Want]) -> List<Wish> { wants.map(want => Wish { x: 0, turn: 0, want }) }
