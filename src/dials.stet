@@ -48,10 +48,7 @@ pub fn turned_to(levels: Levels, studio: Setup) -> Setup {
   claim differ_only_in_unlocked_powers(studio, result)
 
   var lights = List<Light>(), dial = 0
-  for at, light in studio.lights {
-    invariant lights.size == at
-    invariant every i in 0..at { is_same_light(studio.lights[i], lights[i]) }
-
+  for light in studio.lights {
     if light.locked {
       lights.push(light)
     } else {

@@ -41,11 +41,6 @@ fn part_in_front(polygon: [Vec3], meter: Meter) -> List<Vec3> {
 
   var kept = List<Vec3>()
   for i, from in polygon {
-    invariant every corner in kept { is_within(corner, 1e8) }
-    invariant if every corner in polygon { is_within(corner, 5e4) } {
-      every corner in kept { is_within(corner, 1e6) }
-    }
-
     to = polygon[(i + 1) % polygon.size]
     (from_depth, to_depth) = (meter.depth_of(from), meter.depth_of(to))
     if from_depth > 0.0 { kept.push(from) }

@@ -20,9 +20,6 @@ pub fn wins(rank: [Int], other: [Int]) -> Bool {
   claim result == precedes(rank, other)
 
   for at, score in rank {
-    invariant every earlier in 0..at { rank[earlier] == other[earlier] }
-
-    prove if score < other[at] { wins_at(rank, other, at) }
     if score != other[at] { return score < other[at] }
   }
 
@@ -46,12 +43,6 @@ proof fn first_difference_decides(rank: [Int], other: [Int]) {
 
   spec at = first_difference(rank, other, 0)
   claim precedes(rank, other) == (at < rank.size and rank[at] < other[at])
-
-  prove if at < rank.size and rank[at] < other[at] { wins_at(rank, other, at) }
-}
-
-pub proof fn winner_never_loses(rank: [Int], other: [Int]) {
-  claim not (precedes(rank, other) and precedes(other, rank))
 }
 
 pub proof fn no_better_carries_over(worst: [Int], middle: [Int], best: [Int]) {
@@ -59,6 +50,7 @@ pub proof fn no_better_carries_over(worst: [Int], middle: [Int], best: [Int]) {
 
   claim if not precedes(worst, middle) and not precedes(middle, best) { not precedes(worst, best) }
 
+  // Each pair is decided where it first differs.
   first_difference_decides(worst, middle)
   first_difference_decides(middle, best)
   first_difference_decides(worst, best)

@@ -61,14 +61,9 @@ fn Problem.improve(self, edit best: Best, low: Metered, high: Metered, bound: Ra
   claim @none_beats(best.rank, low.levels, high.levels)
 
   spec before = best.rank
-  proof ranks.winner_never_loses(before, before)
-  if not wins(bound, best.rank) {
-    proof @none_beats_better(bound, best.rank, low.levels, high.levels)
-    return
-  }
+  if not wins(bound, best.rank) { return }
 
   dial = @dial_to_halve(low, high) else {
-    proof ranks.winner_never_loses(bound, before)
     best = Best { levels: low.levels, rank: bound }
     return
   }
@@ -84,12 +79,16 @@ fn Problem.improve(self, edit best: Best, low: Metered, high: Metered, bound: Ra
     @improve(edit best, bright_low, high, bright_bound)
     spec between = best.rank
     @improve(edit best, low, dim_high, dim_bound)
+
+    // What couldn't beat the first half's best can't beat a better one.
     proof @none_beats_better(between, best.rank, bright_low.levels, high.levels)
     proof ranks.no_better_carries_over(before, between, best.rank)
   } else {
     @improve(edit best, low, dim_high, dim_bound)
     spec between = best.rank
     @improve(edit best, bright_low, high, bright_bound)
+
+    // The same goes for this order.
     proof @none_beats_better(between, best.rank, low.levels, dim_high.levels)
     proof ranks.no_better_carries_over(before, between, best.rank)
   }

@@ -46,6 +46,7 @@ spec fn Problem.floor(self, low: Levels, high: Levels) -> [Int] {
 proof fn Problem.floor_is_bound(self, low: Levels, high: Levels) {
   claim @is_bound(@floor(low, high), low, high)
 
+  // This is the one place that needs the gauges to keep their order.
   prove every rival: Levels {
     if all_keep_order(@gauges) and is_between(rival, low, high) {
       not precedes(@rank(rival), @floor(low, high))
@@ -61,6 +62,7 @@ proof fn Problem.floor_is_under(self, rival: Levels, low: Levels, high: Levels) 
   }
 
   if all_keep_order(@gauges) and is_between(rival, low, high) {
+    // Each reading lies between those at the two ends, so no score is under the floor's.
     prove every gauge in @gauges {
       gauge.excess_at(low) <= gauge.excess_at(rival) <= gauge.excess_at(high)
     }
@@ -95,11 +97,4 @@ proof fn Problem.halves_cover(
   require @none_beats(rank, turned(low, dial, middle + 1), high)
 
   claim @none_beats(rank, low, high)
-
-  prove every rival: Levels {
-    if is_between(rival, low, high) {
-      is_between(rival, low, turned(high, dial, middle))
-        or is_between(rival, turned(low, dial, middle + 1), high)
-    }
-  }
 }
