@@ -24,7 +24,7 @@ Rules 1 to 5 hold at every point, wherever it stands and faces.
 10. `--solve` never changes a locked light.
 11. With the found powers written into the setup, the readings and the map are the same, and solving
     again changes nothing.
-12. Six unlocked lights and eight wants are solved within five seconds.
+12. Six unlocked lights and eight wants are solved within five seconds. Drawing a map is extra.
 
 ## Other rules
 - A light's face glows evenly, with cosine falloff. There are no beam angles, grids, shadows, bounce

@@ -2,8 +2,8 @@
 # Checks that $PROGRAM solves six unlocked lights and eight wants in time.
 set -eu
 
-# `stet test` gives scripts a development build, whose search is about ten times slower. So this
-# stands for the five seconds that slow/solve_speed.sh holds the optimized build to.
+# A plain `stet test --scripts` gives a development build, whose search is about ten times slower.
+# So this stands for the five seconds that slow/solve_speed.sh holds the optimized build to.
 seconds=${SOLVE_SECONDS:-50}
 
 # Prints a strobe at x = $1, with the guide number $2, that's locked if $3 is true.
