@@ -1,10 +1,9 @@
 # Notes
 
 ## Open questions
-- **Does a light that can't reach any wanted point count toward the six that `--solve` allows?** It
-  does, if it's unlocked, since the ticket counts unlocked lights. It keeps its written power.
-- **Must a point that stands out be within the plane's edges?** Its x and y must, as before, so that
-  its ring is on the map.
+- **What should `--camera-labels` write for f/0.5+1/3?** The ticket's rounding makes both it (0.561)
+  and f/0.5+2/3 (0.630) `f/0.6`, which can't read back as both, as rule 6 asks. So `f/0.6` is written
+  and read for f/0.5+2/3, the nearer one, and f/0.5+1/3 stays `f/0.5+1/3` even with the option.
 
 ## Rules that must always hold
 Rules 1 to 5 hold at every point, wherever it stands and faces.
@@ -14,7 +13,8 @@ Rules 1 to 5 hold at every point, wherever it stands and faces.
 4. Light falls off with the square of the distance, and with the cosine at the light and at the
    surface.
 5. Twice the light is one stop more, in the exposure value, the f-stop and the ratio.
-6. An f-stop has its standard label, and the label reads back as the same count of third stops.
+6. An f-stop has its standard label, and the label reads back as the same count of third stops. So
+   does the label that `--camera-labels` gives it.
 7. The map's color at a spot stands for the f-stop that the report would give for a point that lies
    flat there.
 8. Only the part of a light that's in front of both the meter and the plane counts.
@@ -25,6 +25,9 @@ Rules 1 to 5 hold at every point, wherever it stands and faces.
 11. With the found powers written into the setup, the readings and the map are the same, and solving
     again changes nothing.
 12. Six unlocked lights and eight wants are solved within five seconds. Drawing a map is extra.
+13. `--camera-labels` changes only how f-stops are written, and never a reading, a power, a miss or
+    the map.
+14. `--target` and a want take either spelling. The option alone decides how the report writes them.
 
 ## Other rules
 - A light's face glows evenly, with cosine falloff. There are no beam angles, grids, shadows, bounce
@@ -36,7 +39,9 @@ Rules 1 to 5 hold at every point, wherever it stands and faces.
   light", or be fully lit if the face touches it.
 - The exposure value is at the chosen ISO: log2(lux × ISO / 250), as on a flat incident meter.
 - The suggested f-stop is the nearest third, and a tie goes to the smaller aperture. It's written as
-  `f/5.6+1/3`. The series runs from f/0.5 to f/256+2/3, and past that it's too dark or too bright.
+  `f/5.6+1/3`, or with `--camera-labels` as `f/6.3`. The series runs from f/0.5 to f/256+2/3, and past
+  that it's too dark or too bright.
+- A point that stands out must have its x and y within the plane's edges, so its ring is on the map.
 - Two points, or two lights, may have the same name.
 - A point with no light has no exposure value, f-stop or ratio. Equally lit points keep their order
   in the ratios. A ratio of more than 1,024 stops is given in stops alone.
@@ -44,6 +49,8 @@ Rules 1 to 5 hold at every point, wherever it stands and faces.
   if there's no first point, or no light reaches it.
 - If `--solve` has several reasons to fail, it gives the first of these: no want, a wanted point that
   no light reaches even with the unlocked ones at full power, and too many unlocked lights.
+- Every unlocked light counts toward the six that `--solve` allows, even one that reaches no wanted
+  point. That one keeps its written power.
 - A wanted point that's past the series gets "too dark" or "too bright", with its miss in stops. If
   its light is so faint that it rounds to nothing at the found powers, it gets "no light" and a miss
   of "-", which counts as worse than any other.
