@@ -18,6 +18,16 @@ const clashing: Str = embed "../test/setups/clashing.json"
 // Two steady lights that mirror each other, and one behind the plane.
 const mirrored: Str = embed "../test/setups/mirrored.json"
 
+// One steady light, a meter from the plane at x = 0, with these points as JSON.
+fn lamp_with(candela: Int, power: Str, points: [Str]) -> Text {
+  """
+    \{"plane": \{"left": -1, "right": 4, "bottom": -1, "top": 1},
+     "lights": [\{"name": "lamp", "position": [0, 0, 1], "output": \{"candela": {candela}},
+                 "shape": \{"type": "strobe", "diameter": 0.01}, "power": "{power}"}],
+     "points": [{points.join(", ")}]}
+    """
+}
+
 fn with_tool(scene: fn()) {
   files = [("portrait.json", portrait.bytes), ("lamp.json", lamp.bytes)]
   scenarios.run(main, autostart: false, files: files, scene)
@@ -332,4 +342,52 @@ test "--solve and --target don't go together" with scenarios {
     expect (outcome.exit_code, outcome.stdout) == (2, "")
     expect outcome.stderr.contains("--solve and --target can't be used together")
   })
+}
+
+test "--target takes a camera's label, and the report writes the standard one" with scenarios {
+  expect_report(
+    lamp_with(64_000, "1/16", [`{"name": "face", "position": [0, 0]}`]),
+    "--target f/7.1",
+    """
+      ISO 100, 1/125 s
+
+      light  power  aimed at
+      lamp   1/16   0.00, 0.00
+
+      #  point   lux    EV  f-stop     lit by
+      1  face   4000  10.6  f/2.8+2/3  lamp 100%
+
+      light  power for f/5.6+2/3 at face
+      lamp   1/4
+
+      """,
+  )
+}
+
+test "a want takes a camera's label, and the report writes the standard one" with scenarios {
+  expect_report(
+    lamp_with(64_000, "1/16", [
+      `{"name": "face", "position": [0, 0], "want": "f/10"}`,
+      `{"name": "wall", "position": [1, 0], "want": "f/3.5"}`,
+    ]),
+    "--solve",
+    """
+      ISO 100, 1/125 s
+
+      light  power  aimed at
+      lamp   1/2    0.00, 0.00
+
+      #  point    lux    EV  f-stop   lit by
+      1  face   31999  13.6  f/8+2/3  lamp 100%
+      2  wall    8000  11.6  f/4+2/3  lamp 100%
+
+      brighter  dimmer  stops  ratio
+      face      wall      2.0  4.0:1
+
+      point  want       gets     miss
+      face   f/8+2/3    f/8+2/3  none
+      wall   f/2.8+2/3  f/4+2/3  1.0 stops over
+
+      """,
+  )
 }

@@ -95,7 +95,8 @@ test "a point may have a want, and a light may be locked" {
   expect studio.points.map(point => point.want?.thirds) == [none, none, 16]
   expect studio.lights.map(light => light.locked) == [true, false, false]
 
-  expect refusal("2.0]", `2.0], "want": "f/6.3"`)
+  expect parse(wanting.replace("f/5.6+1/3", "f/6.3")) == parse(wanting)
+  expect refusal("2.0]", `2.0], "want": "f/6.7"`)
     == `"points[2].want": must be a standard f-stop, such as f/8 or f/5.6+1/3`
   expect refusal(`"1/8"`, `"1/8", "locked": "yes"`).starts_with(`"lights[0].locked": `)
 }
