@@ -1,6 +1,6 @@
 // What an incident-light meter would make of an illuminance.
 import ./checked_math { log2 }
-import ./f_stop
+import ./f_stop { Spelling }
 import ./illuminance { Lux }
 
 // The constant C of a meter with a flat receptor, in N^2 / t = lux * ISO / C (ISO 2720).
@@ -109,11 +109,11 @@ proof fn nearest_third_keeps_order(less: F64, more: F64) {
 }
 
 // Returns the f-stop's label, or says why there isn't one.
-pub fn Camera.suggestion(self, lux: Lux) -> Text {
+pub fn Camera.suggestion(self, lux: Lux, spelling: Spelling = :standard) -> Text {
   thirds = @thirds(lux) else return "no light"
   if thirds < f_stop.widest { return "too dark" }
   if thirds > f_stop.narrowest { return "too bright" }
-  f_stop.label(thirds)
+  f_stop.label(thirds, spelling)
 }
 
 // Returns how many stops brighter `a` is than `b`, or none if either has no light.

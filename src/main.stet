@@ -3,7 +3,7 @@ import cli
 import io
 import system
 import ./exposure { Camera, Iso, Shutter }
-import ./f_stop { Target }
+import ./f_stop { Spelling, Target }
 import ./grid { Resolution }
 import ./light_map
 import ./report
@@ -18,6 +18,7 @@ data Options {
   shutter: Shutter = exposure.usual_shutter,  // the shutter speed, in seconds
   target: Target?,  // also print the power settings that give this f-stop at the first point
   solve: Bool,  // find the powers that best meet the points' wants, and use those
+  camera_labels: Bool,  // write f-stops as a camera does: f/6.3 for f/5.6+1/3
   map: cli.File?,  // save a false-color map of the plane, as a PPM
   size: Resolution = 800,  // the map's pixels along the plane's longer side
 } where not solve or target is none, "--solve and --target can't be used together"
@@ -38,14 +39,17 @@ spec fn is_chosen(camera: Camera, options: Options) -> Bool {
 
 fn run(options: Options) {
   // The report, the power settings and the map are all for the camera that the options describe.
-  claim before report.text(_, used) { is_chosen(used, options) }
-  claim before target.advice(stop, _, used) { is_chosen(used, options) and stop == options.target }
+  claim before report.text(_, used, _) { is_chosen(used, options) }
+  claim before target.advice(stop, _, used, _) {
+    is_chosen(used, options) and stop == options.target
+  }
+
   claim before light_map.draw(_, used, size) { is_chosen(used, options) and size == options.size }
   claim before solve.solved(_, used) { is_chosen(used, options) and options.solve }
-  claim before solve.misses_table(_, used) { is_chosen(used, options) }
+  claim before solve.misses_table(_, used, _) { is_chosen(used, options) }
 
   // With --solve, they're all for the powers that it found.
-  claim before report.text(shown, _) {
+  claim before report.text(shown, _, _) {
     if options.solve {
       any solve.solved(_, _) returned found { identical(shown, found) }
     }
@@ -57,7 +61,7 @@ fn run(options: Options) {
     }
   }
 
-  claim before solve.misses_table(shown, _) {
+  claim before solve.misses_table(shown, _, _) {
     any solve.solved(_, _) returned found { identical(shown, found) }
   }
 
@@ -74,10 +78,14 @@ fn run(options: Options) {
     written
   }
 
-  var text = report.text(studio, camera)
-  if options.solve { text.add("\n{solve.misses_table(studio, camera)}") }
+  spelling: Spelling = if options.camera_labels { :camera } else { :standard }
+  var text = report.text(studio, camera, spelling)
+  if options.solve { text.add("\n{solve.misses_table(studio, camera, spelling)}") }
   if options.target is some(wanted) {
-    advice = target.advice(wanted, studio, camera) catch e { fail Failure.bad_setup(e.message) }
+    advice = target.advice(wanted, studio, camera, spelling) catch e {
+      fail Failure.bad_setup(e.message)
+    }
+
     text.add("\n{advice}")
   }
 

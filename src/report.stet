@@ -2,15 +2,19 @@
 // between the points.
 import unicode
 import ./exposure { Camera }
+import ./f_stop { Spelling }
 import ./geometry { Meter }
 import ./illuminance { Lux, Source }
 import ./setup { Setup }
 
-pub fn text(setup: Setup, camera: Camera) -> Text {
+pub fn text(setup: Setup, camera: Camera, spelling: Spelling = :standard) -> Text {
   sources = setup.sources(camera.shutter)
   var sections: List<Text> = ["{camera}\n"]
   if not setup.lights.is_empty() { sections.push(lights_table(setup, sources)) }
-  if not setup.points.is_empty() { sections.push(points_table(setup, sources, camera)) }
+  if not setup.points.is_empty() {
+    sections.push(points_table(setup, sources, camera, spelling))
+  }
+
   if setup.points.size >= 2 { sections.push(ratios_table(setup, sources)) }
   sections.join("\n")
 }
@@ -32,7 +36,7 @@ fn aimed_at(source: Source) -> Text {
   "{fixed(spot.x, 2)}, {fixed(spot.y, 2)}"
 }
 
-fn points_table(setup: Setup, sources: [Source], camera: Camera) -> Text {
+fn points_table(setup: Setup, sources: [Source], camera: Camera, spelling: Spelling) -> Text {
   var rows: List<List<Text>> = [["#", "point", "lux", "EV", "f-stop", "lit by"]]
   for i, point in setup.points {
     lux = illuminance.total(sources, point.meter())
@@ -41,7 +45,7 @@ fn points_table(setup: Setup, sources: [Source], camera: Camera) -> Text {
       point.name,
       lux_text(lux),
       camera.exposure_value(lux).map(value => fixed(value, 1)) else "-",
-      camera.suggestion(lux),
+      camera.suggestion(lux, spelling),
       shares(setup, sources, point.meter(), lux),
     ])
   }

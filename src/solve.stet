@@ -2,7 +2,7 @@
 import unicode
 import ./dials
 import ./exposure { Camera }
-import ./f_stop
+import ./f_stop { Spelling }
 import ./gauge { Gauge }
 import ./illuminance
 import ./power
@@ -51,14 +51,19 @@ fn gauges_for(studio: Setup, camera: Camera) -> List<Gauge> {
 }
 
 // Compares each wanted point's reading with its want.
-pub fn misses_table(studio: Setup, camera: Camera) -> Text {
+pub fn misses_table(studio: Setup, camera: Camera, spelling: Spelling = :standard) -> Text {
   sources = studio.sources(camera.shutter)
   var rows: List<List<Text>> = [["point", "want", "gets", "miss"]]
   for point in studio.points {
     want = point.want else continue
     lux = illuminance.total(sources, point.meter())
     miss = camera.thirds(lux).map(thirds => miss_text(thirds - want.thirds)) else "-"
-    rows.push([point.name, "{want}", camera.suggestion(lux), miss])
+    rows.push([
+      point.name,
+      f_stop.label(want.thirds, spelling),
+      camera.suggestion(lux, spelling),
+      miss,
+    ])
   }
 
   unicode.format_table(rows, [])

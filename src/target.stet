@@ -1,7 +1,7 @@
 // Works out the power settings that give a wanted f-stop at the first marked point.
 import unicode
 import ./exposure { Camera }
-import ./f_stop { Target }
+import ./f_stop { Spelling, Target }
 import ./power { Level, Power }
 import ./setup { Setup }
 
@@ -18,9 +18,15 @@ fn shift_for(target: Target, setup: Setup, camera: Camera) -> Int {
   target.thirds - metered
 }
 
-pub fn advice(target: Target, setup: Setup, camera: Camera) -> Text {
+pub fn advice(
+  target: Target,
+  setup: Setup,
+  camera: Camera,
+  spelling: Spelling = :standard,
+) -> Text {
   shift = shift_for(target, setup, camera)
-  var rows: List<List<Text>> = [["light", "power for {target} at {setup.points[0].name}"]]
+  label = f_stop.label(target.thirds, spelling)
+  var rows: List<List<Text>> = [["light", "power for {label} at {setup.points[0].name}"]]
   for light in setup.lights { rows.push([light.name, setting(light.power.level + shift)]) }
   unicode.format_table(rows, [])
 }
