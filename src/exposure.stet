@@ -110,9 +110,18 @@ proof fn nearest_third_keeps_order(less: F64, more: F64) {
 
 // Returns the f-stop's label, or says why there isn't one.
 pub fn Camera.suggestion(self, lux: Lux, spelling: Spelling = :standard) -> Text {
+  // The spelling never changes the reading.
+  claim match @thirds(lux) {
+    none => result == "no light"
+    some(read) if read < f_stop.widest => result == "too dark"
+    some(read) if read > f_stop.narrowest => result == "too bright"
+    some(read) => f_stop.parse(result) == read
+  }
+
   thirds = @thirds(lux) else return "no light"
   if thirds < f_stop.widest { return "too dark" }
   if thirds > f_stop.narrowest { return "too bright" }
+  proof f_stop.label_reads_back(thirds, spelling)
   f_stop.label(thirds, spelling)
 }
 

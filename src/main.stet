@@ -65,6 +65,11 @@ fn run(options: Options) {
     any solve.solved(_, _) returned found { identical(shown, found) }
   }
 
+  // --camera-labels alone chooses the spelling.
+  claim before report.text(_, _, used) { (used is :camera) == options.camera_labels }
+  claim before target.advice(_, _, _, used) { (used is :camera) == options.camera_labels }
+  claim before solve.misses_table(_, _, used) { (used is :camera) == options.camera_labels }
+
   // The one file that's written is the map, once it has been found not to be the setup file.
   claim never uses files except [files.read, io.save]
   claim before io.save(path, _, _) { io.is_same_file(path, options.setup.path()) returned false }
