@@ -1,0 +1,65 @@
+# Reviews
+
+## 2027-01-07, at f81a547
+One bug was found, in speed, and it takes a contrived setup. No wrong reading, power or map was
+found, apart from the known gaps that are listed for the owner below.
+
+### What was tried
+- 2,000 flat, raised and turned points under random lights, against a separate sum over patches.
+- 400 random solves of two unlocked lights among locked ones, against trying every setting, and again
+  with the found powers written in. About 1,000 solves of six lights and eight wants, bred to be
+  slow, took 1.3 s at worst. 100 wants took 2 s, and 1,000 took 10 s, each with a map.
+- All 57 f-stops as `--target`, typed and written in both spellings, and the powers applied.
+- 300 maps at the limits of the plane, lights, ISO and shutter, and the largest map (5 s). On 60 more,
+  cells had the same color just when the report gave them the same f-stop.
+- Setups that were cut short, doubled or piped in, with repeated or unknown fields, and with control
+  characters in names. Odd shutter speeds. `--map` to a link, a device, a folder and the setup itself.
+
+### Bug: `--solve` can take far more than five seconds
+**Input.** Save this as slow.py, and run `python3 slow.py 1000 > slow.json`, and then
+`tmp/main slow.json --solve`.
+
+```python
+import json, sys
+n = int(sys.argv[1])
+def light(x, candela, locked):
+    return {"name": "a", "position": [x, 0, 2], "output": {"candela": candela}, "locked": locked,
+            "shape": {"type": "softbox", "width": 0.01, "height": 0.01}}
+print(json.dumps({
+    "plane": {"left": -1, "right": 1, "bottom": -1, "top": 1},
+    "lights": [light(x, 0.018, False) for x in (-0.5, -0.3, -0.1, 0.1, 0.3, 0.5)]
+              + [light(0, 89797.694 / n, True)] * n,
+    "points": [{"name": "p", "position": [0, 0], "want": w} for w in ["f/8"] * 7 + ["f/64"]]}))
+```
+
+**Right answer.** It's solved within five seconds. There are six unlocked lights and eight wants, and
+rule 12 in NOTES.md sets no limit on locked lights. README.md gave about one second for 1,000 of them.
+
+**What it did.** `stet build`'s program took 53 s. With 100 locked lights it took 8 s, with 30 it took
+4.4 s, and with one it took 2.9 s.
+
+A photographer is very unlikely to meet this. The locked lights put the points within a millionth of
+the edge between f/8 and f/8+1/3, and the unlocked ones are very faint. With 89.7 candela for each
+of the 1,000, it takes 0.02 s.
+
+### For the owner to decide
+README.md or NOTES.md allows each of these, but they could hurt a user.
+
+1. **Should a point that's exactly edge-on to a light count as unlit?** Today rounding decides, and
+   `--solve` can spend a light on it. Take one 0.6 m square softbox of guide number 28 at
+   `[1.4, 0, 1]`, with a pan of 45. The first point, at `[0.4, 0]`, wants f/8, and the second, at
+   `[2, 0]`, wants f/5.6. `--solve` exits with 0 and sets full power, so the first is "49.0 stops
+   under" and the second "3.7 stops over". Move the light and the first point 0.1 m right, and it's
+   refused, since no light reaches that point. Of 114 such placements, 6 weren't refused.
+   Where the face touches the point, the gap is wider: a 1 m square softbox of guide number 28 at
+   `[0.4, 0, 0.3]`, with a pan of -45, gives f/45 at `[0.7, 0]`. With both 0.3 m to the left, it gives
+   "no light".
+2. **Should a flash at a fast shutter speed get a warning?** examples/face.json with
+   `--shutter 1/8000` reads f/8 on the lit cheek, with no warning. On most cameras that's far past the
+   sync speed, and the picture would be mostly black.
+3. **Should `--target` leave a locked light alone, or say that it moved one?** Lock `fill` in
+   examples/face.json, and `--target f/11` still raises it from 1/8 to 1/4. That keeps the ratios, and
+   README.md ties `locked` to `--solve` alone, but the light may be one that can't be turned.
+4. **Should the map say when it leaves out a point's number?** It takes only one ordinary face. Add a
+   nose at `[0, 1.6, 2.05]` and a chin at `[0, 1.5, 2]` to examples/face.json, and at the default size
+   the map has no 3 and no 5.
