@@ -63,3 +63,60 @@ README.md or NOTES.md allows each of these, but they could hurt a user.
 4. **Should the map say when it leaves out a point's number?** It takes only one ordinary face. Add a
    nose at `[0, 1.6, 2.05]` and a chin at `[0, 1.5, 2]` to examples/face.json, and at the default size
    the map has no 3 and no 5.
+
+## 2027-01-07, second review, at 0c66463
+One cosmetic bug was found, and no wrong reading, power or map apart from the known gaps. The bug and
+the questions above still stand, since the code hasn't changed.
+
+### What was tried
+- 10,000 solves of three to six unlocked lights, half with twin lights for ties, mixing flashes and
+  steady lights at several ISOs and shutter speeds. Those with three were checked against every
+  setting. The rest had wants made from a known setting, and were checked against that and against
+  each setting within a third of the answer.
+- 18,000 solves bred to be slow, with ordinary guide numbers and mostly a locked light: 0.4 s at worst.
+- 30,000 points at round positions and angles, against the same scene mirrored and moved. 37 differed.
+  Two of those had 0.01 lux or more, and both touched a light's face, which is question 1 above.
+- 7,000 symmetric setups, for the order of equally lit points, and 378 lights that just touch a
+  meter's horizon.
+- About 80 odd setups: nulls, wrong types, two outputs, tiny numbers, deep nesting and other encodings.
+- Options in any order, repeated or misspelled, and odd file names. `--map` to standard output, past a
+  file size limit, from four runs at once, and killed while running. A saved map was always whole.
+- Eight maps by eye, including unlit, too dark, too bright, narrow and tiny planes. 30 strobes took
+  15 s at the largest size.
+
+### Bug (cosmetic): equally lit points can swap places in the ratios
+**Input.** Save this as pair.json, and run `tmp/main pair.json`.
+
+```json
+{"plane": {"left": -1, "right": 1, "bottom": 0, "top": 2},
+ "lights": [
+  {"name": "left", "position": [-0.9, 1.5, 4.7], "aim": {"pan": 70, "tilt": 35},
+   "shape": {"type": "strobe", "diameter": 0.005}, "output": {"guide_number": 28}},
+  {"name": "right", "position": [0.9, 1.5, 4.7], "aim": {"pan": -70, "tilt": 35},
+   "shape": {"type": "strobe", "diameter": 0.005}, "output": {"guide_number": 28}}],
+ "points": [{"name": "A", "position": [-0.9, 1.3, 0.2], "facing": {"pan": -90}},
+            {"name": "B", "position": [0.9, 1.3, 0.2], "facing": {"pan": 90}}]}
+```
+
+**Right answer.** The ratios' row is `A  B  0.0  1.0:1`. The setup is its own mirror image, and NOTES.md
+says "Equally lit points keep their order in the ratios."
+
+**What it did.** It printed `B  A  0.0  1.0:1`, so B is called the brighter.
+
+The numbers are right, so it's unlikely to mislead anyone. It showed in 4 of the 7,000 setups, all with
+points too dark for an f-stop. In a run of 6,000 that counted by size, only 5 mm strobes did it.
+
+### For the owner to decide
+NOTES.md allows both of these, but they could hurt a user.
+
+5. **Should `--map` refuse to replace a file that isn't a PPM?** It guards only the setup that it's
+   reading. In a folder with face.json and portrait.json, `--map *.json` reports on portrait.json and
+   replaces face.json with the picture, with no warning. So does a slip such as
+   `portrait.json --map face.json`. A handwritten setup is lost.
+6. **Should a light that only touches a meter's horizon count as not reaching it?** This is question 1
+   from the meter's side, so a cure for that should cover both. Take one softbox, 0.6 m wide and 0.9 m
+   high, of guide number 28 at `[0.1, 1.6, 3]`, on a plane from -3 to 3 across and 0 to 3 up. The first
+   point, at `[1.4, 1.6, 2]` with a pan of 45, wants f/8, and the second, at `[0, 1.6]`, wants f/4.
+   `--solve` keeps full power, so the first is "49.3 stops under" and the second "2.3 stops over". Move
+   the light and the first point 0.1 m either way, and it's refused, since no light reaches that point.
+   Of 126 such placements, 12 weren't refused. With the meter at a right angle, all 252 were.
