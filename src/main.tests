@@ -593,3 +593,46 @@ test "--camera-labels leaves a name alone, even if it looks like an f-stop" with
       .contains("power for f/4.5 at f/4+1/3\n")
   })
 }
+
+// One softbox of guide number 28, with the rest of its fields and the points as JSON.
+fn softbox_with(fields: Str, width: F64, height: F64, points: [Str]) -> Text {
+  """
+    \{"plane": \{"left": -3, "right": 3, "bottom": -1, "top": 3},
+     "lights": [\{"name": "key", {fields}, "output": \{"guide_number": 28},
+                 "shape": \{"type": "softbox", "width": {width}, "height": {height}}}],
+     "points": [{points.join(", ")}]}
+    """
+}
+
+fn not_a_ppm(name: Str) -> CommandResult {
+  refused(2, "--map would overwrite {name}, which isn't a PPM")
+}
+
+test "--map *.json leaves the first setup alone, and an old picture is replaced" with scenarios {
+  cheek = softbox_with(`"position": [-1, 1.6, 2], "aim": {"pan": 30}, "power": "1/8"`, 0.6, 0.9, [
+    `{"name": "cheek", "position": [0, 1.6]}`,
+  ])
+
+  report = """
+    ISO 100, 1/125 s
+
+    light  power  aimed at
+    key    1/8    0.15, 1.60
+
+    #  point   lux    EV  f-stop  lit by
+    1  cheek  5261  11.0  f/4     key 100%
+
+    """
+
+  map = light_map.draw(setup.parse(cheek), Camera {}, 100).ppm()
+  with_tool(() => {
+    write_file("face.json", cheek)
+    expect run_command("--map face.json portrait.json") == not_a_ppm("face.json")
+    expect read_file("face.json") == cheek
+
+    write_file("old.ppm", "P6\n1 1\n255\nabc")
+    expect run_command("face.json --map old.ppm --size 100")
+      == CommandResult { exit_code: 0, stdout: report }
+    expect read_file_bytes("old.ppm") == map
+  })
+}
