@@ -37,6 +37,15 @@ spec fn is_chosen(camera: Camera, options: Options) -> Bool {
   camera.iso == options.iso and identical(camera.shutter, options.shutter)
 }
 
+// Whether a file has nothing to lose but a picture: it's empty, or it begins as a PPM does.
+spec fn is_expendable(contents: [u8]) -> Bool {
+  contents.is_empty()
+    or (contents.size >= 3
+      and contents[0] == 'P'
+      and contents[1] is '3' | '6'
+      and contents[2] is ' ' | 9..=13)
+}
+
 fn run(options: Options) {
   // The report, the power settings and the map are all for the camera that the options describe.
   claim before report.text(_, used, _) { is_chosen(used, options) }
@@ -73,6 +82,18 @@ fn run(options: Options) {
   // The one file that's written is the map, once it has been found not to be the setup file.
   claim never uses files except [files.read, io.save]
   claim before io.save(path, _, _) { io.is_same_file(path, options.setup.path()) returned false }
+
+  // If a file was there, it has been read, and it held nothing but a PPM.
+  claim before io.save(path, _, _) {
+    any io.stat(looked_at) returned found {
+      looked_at == path
+        and if found?.kind is :file {
+          every contents: List<u8> {
+            if io.holds(path.display(), contents) { is_expendable(contents) }
+          }
+        }
+    }
+  }
 
   bytes = io.read(options.setup.path()) catch e { fail Failure.read_failed("{e}") }
   written = setup.parse(bytes) catch e { fail Failure.bad_setup("{options.setup.text()}: {e}") }

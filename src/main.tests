@@ -1,4 +1,6 @@
 // These tests run the real main on a simulated machine.
+import file_details
+import sim
 import server/scenarios { CommandResult, read_file, read_file_bytes, run_command, write_file }
 
 const portrait: Str = embed "../examples/portrait.json"
@@ -634,5 +636,62 @@ test "--map *.json leaves the first setup alone, and an old picture is replaced"
     expect run_command("face.json --map old.ppm --size 100")
       == CommandResult { exit_code: 0, stdout: report }
     expect read_file_bytes("old.ppm") == map
+  })
+}
+
+// Expects a map to be saved over these contents just if they're replaceable.
+fn expect_map_over(name: Str, contents: [u8], is_replaceable: Bool) {
+  with_tool(() => {
+    write_file(name, contents)
+    outcome = run_command("lamp.json --map {name} --size 100")
+    if is_replaceable {
+      expect outcome == run_command("lamp.json --map new.ppm --size 100")
+      expect read_file_bytes(name) is some(ppm) and read_file_bytes("new.ppm") == ppm
+    } else {
+      expect outcome == not_a_ppm(name)
+      expect read_file_bytes(name) is some(kept) and kept == contents
+    }
+  })
+}
+
+test "a map replaces just what's empty or begins as a PPM, whatever its name" (rest: List<u8>)
+    with scenarios {
+  set_time_limit(120s)
+  name = sim.one_of(["a.ppm", "a.json", "a"])
+  start = sim.one_of(["", "P", "P3", "P6", "P5", "p6", " P6", "P66"])
+  contents = concat([start, sim.one_of(["", " ", "\n", "#"]), rest])
+  is_ppm = ["P3", "P6"].any(magic => {
+    [9, 10, 11, 12, 13, 32].any(space => contents.starts_with(concat([magic, [u8(space)]])))
+  })
+
+  expect_map_over(name, contents, contents.is_empty() or is_ppm)
+}
+
+test "a PPM's magic number needs white space after it, of any kind" with scenarios {
+  (contents, is_replaceable) = each(
+    ("", true),
+    ("P3 ", true),
+    ("P3\t", true),
+    ("P6\r\n", true),
+    ("P6\u{b}", true),
+    ("P6\u{c}", true),
+    ("\n", false),
+    ("P6", false),
+    ("P6#", false),
+    ("P3P policy", false),
+    ("P5\n1 1\n255\na", false),
+  )
+
+  expect_map_over("a.ppm", contents, is_replaceable)
+}
+
+test "a file that can't be read is left alone, even if it's a PPM or empty" with scenarios {
+  contents = each("P6\n1 1\n255\nabc", "", "notes")
+  with_tool(() => {
+    write_file("a.ppm", contents)
+    file_details.chmod("a.ppm", 0o200)
+    expect run_command("lamp.json --map a.ppm --size 100")
+      == refused(2, `--map won't replace a file that it can't read: "a.ppm": access is denied`)
+    expect read_file("a.ppm") == contents
   })
 }

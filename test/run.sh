@@ -58,6 +58,29 @@ for name in soft.ppm hard.ppm; do
 done
 cmp setup.json original.json
 
+# A link goes by the file that it leads to.
+ln -s original.json to_setup.ppm
+expect_exit 2 "$PROGRAM" setup.json --map to_setup.ppm --size 100
+expect_text err 'to_setup.ppm'
+cmp setup.json original.json
+
+expect_exit 0 "$PROGRAM" setup.json --map small.ppm --size 100
+ln -s map.ppm to_map.json
+ln -s unmade.ppm to_nothing.json
+for name in to_map.json to_nothing.json; do
+  expect_exit 0 "$PROGRAM" setup.json --map $name --size 100
+  cmp small.ppm "$(readlink $name)"
+done
+
+# A device is written to, and a named pipe or a folder can't be. None of them is read.
+expect_exit 0 "$PROGRAM" setup.json --map /dev/zero --size 100
+expect_exit 0 "$PROGRAM" setup.json --map /dev/stdout --size 100
+head -c "$(wc -c < small.ppm)" out | cmp - small.ppm
+"$PROGRAM" setup.json --map /dev/stdout --size 100 | cmp - out
+mkfifo pipe
+mkdir folder
+for name in pipe folder; do expect_exit 3 "$PROGRAM" setup.json --map $name --size 100; done
+
 # A report that can't be written isn't a success.
 if [ -w /dev/full ]; then
   expect_exit 3 sh -c '"$PROGRAM" setup.json > /dev/full'
