@@ -1,9 +1,7 @@
 # Notes
 
 ## Open questions
-- **What should `--camera-labels` write for f/0.5+1/3?** The ticket's rounding makes both it (0.561)
-  and f/0.5+2/3 (0.630) `f/0.6`, which can't read back as both, as rule 6 asks. So `f/0.6` is written
-  and read for f/0.5+2/3, the nearer one, and f/0.5+1/3 stays `f/0.5+1/3` even with the option.
+None.
 
 ## Rules that must always hold
 Rules 1 to 5 hold at every point, wherever it stands and faces.
@@ -28,6 +26,7 @@ Rules 1 to 5 hold at every point, wherever it stands and faces.
 13. `--camera-labels` changes only how f-stops are written, and never a reading, a power, a miss or
     the map.
 14. `--target` and a want take either spelling. The option alone decides how the report writes them.
+15. Saving a map never destroys a file that holds anything but a PPM.
 
 ## Other rules
 - A light's face glows evenly, with cosine falloff. There are no beam angles, grids, shadows, bounce
@@ -60,7 +59,10 @@ Rules 1 to 5 hold at every point, wherever it stands and faces.
 - Each marked point is a cross or a ring on the map, and its number goes over, beside or under it,
   wherever it hides nothing and is no nearer to another point. In a crowd with no such place, it's
   left out with no warning. A pan or tilt of 360 isn't 0, so it gets a ring.
-- `--map` replaces an existing file, but never the setup file.
+- The white space after `P3` or `P6` is a space, a tab, a line feed, a vertical tab, a form feed or a
+  carriage return. A file of just `P6` isn't a PPM.
+- `/dev/stdout` is a link too. So if standard output is a file that already holds something else,
+  `--map /dev/stdout` is refused.
 - A misspelled `want` or `locked` is refused even without `--solve`.
 - An unknown field in the setup is refused. So is a number outside these ranges, which keep the
   arithmetic finite: coordinates within 1,000 m, light sizes from 1 mm to 100 m, a plane of at least

@@ -43,7 +43,7 @@ spec fn is_expendable(contents: [u8]) -> Bool {
     or (contents.size >= 3
       and contents[0] == 'P'
       and contents[1] is '3' | '6'
-      and contents[2] is ' ' | 9..=13)
+      and contents[2] is ' ' | '\t'..='\r')
 }
 
 fn run(options: Options) {
@@ -124,13 +124,31 @@ fn run(options: Options) {
       fail Failure.bad_option("--map would overwrite the setup file")
     }
 
+    // Drawing can take seconds, so the file is looked at afterward, just before it's replaced.
     ppm = light_map.draw(studio, camera, options.size).ppm()
+    is_allowed = may_replace(file.path()) catch e {
+      fail Failure.read_failed("--map won't replace a file that it can't read: {e}")
+    }
+
+    if not is_allowed {
+      fail Failure.bad_option("--map would overwrite {file.text()}, which isn't a PPM")
+    }
+
     io.save(file.path(), ppm) catch e { fail Failure.write_failed("{e}") }
   }
 
   io.with_stdout(add => add(text)) catch e {
     fail Failure.write_failed("the report is incomplete: {e}")
   }
+}
+
+// Only a regular file is read, since `io.save` replaces nothing else, and a device could wait.
+fn may_replace(path: Path) -> Bool {
+  if io.stat(path)?.kind is not :file { return true }
+
+  var start = [u8(0); 3]
+  size = io.open(path).read_at(0, edit start)
+  size == 0 or (size == 3 and start is ['P', '3' | '6', ' ' | '\t'..='\r'])
 }
 
 // Prints the message on standard error, with any control characters escaped, and returns the code.

@@ -105,10 +105,10 @@ test "a map is saved beside the same report, and never over the setup" with scen
 
 test "a run that's refused leaves the last map alone" with scenarios {
   with_tool(() => {
-    write_file("a.ppm", "the last map")
+    write_file("a.ppm", "P6 the last map")
     write_file("dark.json", lamp.replace("64000", "0"))
     expect run_command("dark.json --target f/8 --map a.ppm --size 100").exit_code == 1
-    expect read_file("a.ppm") == "the last map"
+    expect read_file("a.ppm") == "P6 the last map"
 
     expect run_command("dark.json --map a.ppm --size 100").exit_code == 0
     expect read_file_bytes("a.ppm") is some(ppm) and ppm.starts_with("P6\n")
