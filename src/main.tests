@@ -695,3 +695,59 @@ test "a file that can't be read is left alone, even if it's a PPM or empty" with
     expect read_file("a.ppm") == contents
   })
 }
+
+test "--solve refuses a want at a point that's edge-on to the only light" with scenarios {
+  studio = softbox_with(`"position": [1.4, 0, 1], "aim": {"pan": 45}`, 0.6, 0.6, [
+    `{"name": "hem", "position": [0.4, 0], "want": "f/8"}`,
+    `{"name": "shoe", "position": [2, 0], "want": "f/5.6"}`,
+  ])
+
+  with_tool(() => {
+    write_file("setup.json", studio)
+    expect run_command("setup.json --solve")
+      == refused(1, "--solve can't meet the want of hem, since no light reaches it")
+    expect run_command("setup.json --target f/8")
+      == refused(1, "no power setting meets --target, since no light reaches the first point")
+  })
+}
+
+test "--solve refuses a want where the only light just touches the horizon" with scenarios {
+  studio = softbox_with(`"position": [0.1, 1.6, 3]`, 0.6, 0.9, [
+    `{"name": "ear", "position": [1.4, 1.6, 2], "facing": {"pan": 45}, "want": "f/8"}`,
+    `{"name": "backdrop", "position": [0, 1.6], "want": "f/4"}`,
+  ])
+
+  with_tool(() => {
+    write_file("setup.json", studio)
+    expect run_command("setup.json --solve")
+      == refused(1, "--solve can't meet the want of ear, since no light reaches it")
+  })
+}
+
+test "a point that touches a light's face gets nothing from it" with scenarios {
+  expect_report(
+    softbox_with(`"position": [0.4, 0, 0.3], "aim": {"pan": -45}`, 1.0, 1.0, [
+      `{"name": "touching", "position": [0.7, 0]}`,
+      `{"name": "in front", "position": [0.699, 0]}`,
+      `{"name": "behind", "position": [0.701, 0]}`,
+    ]),
+    "",
+    """
+      ISO 100, 1/125 s
+
+      light  power  aimed at
+      key    1/1    0.10, 0.00
+
+      #  point        lux    EV  f-stop    lit by
+      1  touching       0     -  no light
+      2  in front  656661  18.0  f/45      key 100%
+      3  behind         0     -  no light
+
+      brighter  dimmer    stops  ratio
+      in front  touching      -      -
+      touching  behind        -      -
+      in front  behind        -      -
+
+      """,
+  )
+}
