@@ -76,8 +76,11 @@ pub fn Source.lux_at(self, meter: Meter) -> Lux {
   // A light behind the plane gives nothing.
   claim if @center.z <= 0.0 { result == 0.0 }
 
-  // Nor does one that points away from the meter.
-  claim if @facing.dot(meter.place - @center) <= 0.0 { result == 0.0 }
+  // Nor does one that points away from the meter or is edge-on to it, to a billionth of a meter.
+  claim if @facing.dot(meter.place - @center) <= 1e-9 { result == 0.0 }
+
+  // Nor does one that's behind the meter, or rises no more than that over its horizon.
+  claim if every corner in @outline { meter.depth_of(corner) <= 1e-9 } { result == 0.0 }
 
   claim result <= 2e41  // That's loose, but enough to show that `total` can't overflow.
 
@@ -149,9 +152,11 @@ pub spec fn sum_in_order(sources: [Source], meter: Meter) -> F64 {
 // To a proof, this is none where `lux_at` would panic, as it does rather than return a NaN.
 fn known_lux(source: Source, meter: Meter) -> Lux? { source.lux_at(meter) }
 
-// Whether a light is in front of the plane, and doesn't face away from the meter.
+// Whether a light is in front of the plane, and it and the meter are in front of each other.
 pub spec fn Source.may_reach(self, meter: Meter) -> Bool {
-  not (@center.z <= 0.0 or @facing.dot(meter.place - @center) <= 0.0)
+  not (@center.z <= 0.0
+    or @facing.dot(meter.place - @center) <= 1e-9
+    or every corner in @outline { meter.depth_of(corner) <= 1e-9 })
 }
 
 // Wherever in the list a light is added, no spot gets darker, even by a rounding error.

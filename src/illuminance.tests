@@ -166,3 +166,73 @@ test "nor does a meter get more than that, wherever it stands and faces" (
     expect light.source().lux_at(Meter(spot, facing)) <= most * 1.000001
   }
 }
+
+// Anywhere in the studio, in round tenths of a meter, with room for a light and a meter around it.
+data Place { x: Tenths, y: Tenths, z: Tenths }
+
+type Tenths = Int where -9900 <= it <= 9900
+type Offset = Int where -20 <= it <= 20
+
+fn Place.vector(self) -> Vec3 { vec3(F64(@x), F64(@y), F64(@z.abs() + 40)) / 10.0 }
+
+// Returns the directions of a light's width, its height and its beam, by plain trigonometry.
+fn axes(aim: Aim) -> (Vec3, Vec3, Vec3) {
+  (pan, tilt) = (aim.pan.to_radians(), aim.tilt.to_radians())
+  beam = vec3(pan.sin() * tilt.cos(), tilt.sin(), -pan.cos() * tilt.cos())
+  across = vec3(pan.cos(), 0.0, pan.sin())
+  (across, across.cross(beam), beam)
+}
+
+test "wherever they stand, a point has to be over a billionth of a meter in front of a face" (
+  place: Place,
+  aim: Aim,
+  offsets: (Offset, Offset),
+) {
+  source = Source(place.vector(), aim, softbox(1.0, 0.6), 1000.0)
+  (across, up, beam) = axes(aim)
+  edge_on = place.vector() + across * (F64(offsets.0) / 10.0) + up * (F64(offsets.1) / 10.0)
+
+  // Between them, these meters see all around.
+  for depth in [-1e-9, 0.0, 0.9e-9, 1.1e-9] {
+    meters = [30.0, 210.0].map(pan => Meter(edge_on + beam * depth, Aim { pan, tilt: 0.0 }))
+    expect meters.any(meter => source.lux_at(meter) > 0.0) == (depth > 1e-9)
+  }
+}
+
+test "and a light has to rise by more than that over a meter's horizon" (
+  place: Place,
+  aim: Aim,
+  facing: Aim,
+) {
+  source = Source(place.vector(), aim, softbox(1.0, 0.6), 1000.0)
+  (across, up, beam) = axes(aim)
+  normal = axes(facing).2 * vec3(1.0, 1.0, -1.0)
+  top = place.vector()
+    + across * (0.5).copysign(across.dot(normal))
+    + up * (0.3).copysign(up.dot(normal))
+
+  // The meter backs away from the light's highest corner, along its own surface. It stays close,
+  // since from further off the tip that it sees would round to nothing.
+  away = beam - normal * beam.dot(normal)
+  for height in [-1e-9, 0.0, 0.9e-9] {
+    for distance in [1e-6, 0.1, 2.0] {
+      expect source.lux_at(Meter(top + away * distance - normal * height, facing)) == 0.0
+    }
+  }
+
+  if away.length() > 0.1 {
+    expect source.lux_at(Meter(top + away * 1e-6 - normal * 1.1e-9, facing)) > 0.0
+  }
+}
+
+test "what's behind the plane doesn't count toward rising over the horizon" {
+  x = F64(each(-30..=30)) / 10.0
+  source = Source(vec3(x, 0.0, 0.2), Aim { pan: 90.0 }, softbox(1.0, 1.0), 1000.0)
+  expect source.lux_at(Meter(vec3(x + 0.7, 0.0, 0.7), Aim { pan: 135.0 })) == 0.0
+  expect source.lux_at(Meter(vec3(x + 0.699, 0.0, 0.7), Aim { pan: 135.0 })) > 0.0
+}
+
+test "a flat meter has a horizon too" {
+  aim = Aim { pan: 1e-8 }  // This lifts one edge by under a tenth of a billionth.
+  expect Source(vec3(0.0, 0.0, 0.9e-9), aim, softbox(1.0, 1.0), 1.0).lux_at(flat(2.0, 0.0)) == 0.0
+}
