@@ -4,7 +4,7 @@
 None.
 
 ## Rules that must always hold
-Rules 1 to 5 hold at every point, wherever it stands and faces.
+Rules 1 to 5 and 16 hold at every point, wherever it stands and faces.
 1. A light whose center is on or behind the plane adds nothing.
 2. A light that points away from a spot adds nothing to that spot.
 3. Adding a light never lowers the illuminance anywhere.
@@ -27,15 +27,14 @@ Rules 1 to 5 hold at every point, wherever it stands and faces.
     the map.
 14. `--target` and a want take either spelling. The option alone decides how the report writes them.
 15. Saving a map never destroys a file that holds anything but a PPM.
+16. A light that's edge-on to a point, or only touches its horizon, adds nothing, wherever in the
+    studio they stand. Within a billionth of a meter counts as edge-on, or as touching.
 
 ## Other rules
 - A light's face glows evenly, with cosine falloff. There are no beam angles, grids, shadows, bounce
   or ambient light. A strobe's disc is taken as a 12-sided shape of the same area.
 - A flash counts as the steady light that would give the same exposure while the shutter is open. So
   its f-stop is the same at any shutter speed, while its lux and exposure value change.
-- Where a spot is exactly edge-on to a slanted light, or a light just touches a slanted meter's
-  horizon, rounding decides which side it's on. So the spot may read "too dark" in place of "no
-  light", or be fully lit if the face touches it.
 - The exposure value is at the chosen ISO: log2(lux × ISO / 250), as on a flat incident meter.
 - The suggested f-stop is the nearest third, and a tie goes to the smaller aperture. It's written as
   `f/5.6+1/3`, or with `--camera-labels` as `f/6.3`. The series runs from f/0.5 to f/256+2/3, and past

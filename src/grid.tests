@@ -40,7 +40,7 @@ test "the most light that a setup can give, and the least, are metered" {
   shutter = exposure.Shutter.read(each("1/1000000", "1000000")) else panic("it's a shutter speed")
   light = setup.Light {
     name: "lamp",
-    position: [1000.0, -1000.0, each(5e-324, 1000.0)],
+    position: [1000.0, -1000.0, each(5e-324, 2e-9, 1000.0)],
     aim: Aim { pan: each(0.0, -89.99999999999999) },
     shape: :strobe(Disc { diameter: each(0.001, 100.0) }),
     output: each(setup.Output.guide_number(10_000.0), setup.Output.candela(1e-300)),
@@ -48,5 +48,6 @@ test "the most light that a setup can give, and the least, are metered" {
 
   corner = Plane { left: 999.998, right: 1000.0, bottom: -1000.0, top: -999.9 }
   camera = Camera { iso: 10_000_000, shutter }
-  expect Grid(corner, 100, [light.source(shutter)], camera).extremes() is not none
+  is_edge_on = light.position[2] == 5e-324 and light.aim.pan == 0.0
+  expect (Grid(corner, 100, [light.source(shutter)], camera).extremes() is none) == is_edge_on
 }

@@ -5,6 +5,10 @@ import ./geometry { Aim, Meter, Shape, Vec3, is_within }
 
 pub type Lux = F64 where 0.0 <= it <= F64.max_value()
 
+// In meters. Anything no further than this in front of a light or a meter is edge-on to it. That's
+// far more than rounding can move a place, so it doesn't matter where in the studio they stand.
+const edge_on_depth = 1e-9
+
 // A light, as a flat face that glows evenly on one side.
 pub type Source {
   pub readonly center: Vec3,
@@ -84,7 +88,8 @@ pub fn Source.lux_at(self, meter: Meter) -> Lux {
 
   claim result <= 2e41  // That's loose, but enough to show that `total` can't overflow.
 
-  if @is_behind_plane() or @facing.dot(meter.place - @center) <= 0.0 { return 0.0 }
+  if @is_behind_plane() or @facing.dot(meter.place - @center) <= edge_on_depth { return 0.0 }
+  if @outline.all(corner => meter.depth_of(corner) <= edge_on_depth) { return 0.0 }
 
   // The outline has been cut along the plane already.
   if meter.is_flat() { return @luminance * falloff(@outline, meter) }

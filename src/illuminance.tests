@@ -96,11 +96,16 @@ test "no spot gets more light than if the face filled its whole view" (
 }
 
 test "a softbox that all but touches the plane lights what's under it with its whole face" {
-  source =
-    Source(vec3(0.0, 0.0, each(1e-9, 1e-100, 1e-162, 5e-324)), Aim {}, softbox(1.0, 1.0), 1.0)
+  source = Source(vec3(0.0, 0.0, each(1.000001e-9, 1e-8)), Aim {}, softbox(1.0, 1.0), 1.0)
   expect is_close(source.lux_at(origin), pi, 1e-6)
   expect is_close(source.lux_at(flat(0.5, 0.0)), pi / 2.0, 1e-6)
   expect source.lux_at(flat(0.6, 0.0)) < 1e-12
+}
+
+test "one that's within a billionth of a meter of the plane gives nothing to it" {
+  source =
+    Source(vec3(0.0, 0.0, each(1e-9, 1e-100, 1e-162, 5e-324)), Aim {}, softbox(1.0, 1.0), 1.0)
+  expect source.lux_at(flat(each(0.0, 0.5, 0.6), 0.0)) == 0.0
 }
 
 test "lights add up" {
