@@ -6,5 +6,7 @@ stet build
 top=$PWD
 mkdir -p tmp/solve_speed
 cd tmp/solve_speed
-PROGRAM=$top/tmp/main SOLVE_SECONDS=5 sh "$top/test/solve_speed.sh"
+for script in solve_speed.sh locked_speed.sh; do
+  PROGRAM=$top/tmp/main SOLVE_SECONDS=5 sh "$top/test/$script"
+done
 echo "solved in time"
