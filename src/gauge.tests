@@ -1,3 +1,4 @@
+import sim
 import ./geometry { Disc }
 
 const face: [u8] = embed "../examples/face.json"
@@ -70,6 +71,48 @@ test "and on each side of the edge of a third, where the order of adding decides
   }
 
   expect seen == Set.of([thirds - 1, thirds])
+}
+
+// Each light is about this many halvings fainter than the edge of a third, so that the faintest are
+// all but lost in the rounding.
+type Halvings = Int where 5 <= it <= 56
+
+data Faint { halvings: Halvings, digits: u8 }
+
+// The locked lights that come just before each dial, and then those after them all.
+type Locked = List<Faint> where it.size <= 2
+
+test "and wherever in the list the locked lights come, however faint each light is" (
+  unlocked: [Faint; 6],
+  locked: [Locked; 7],
+  levels: Levels,
+) {
+  set_time_limit(120s)
+  base = setup.parse(face)
+  meter = base.points[2].meter()
+  var studio = Setup { ..base, lights: [] }
+  for dial, group in locked {
+    for faint in group { studio.lights.push(faint.lamp(true)) }
+    if dial < dials.count { studio.lights.push(unlocked[dial].lamp(false)) }
+  }
+
+  // One more light is set to the very last float that reads f/8, and then to the first that
+  // doesn't.
+  at = Sim.below(studio.lights.size + 1)
+  studio.lights.insert(at, lamp(0.0, true))
+  first_over = Int((1e5).bits()).partition_point(bits => {
+    studio.lights[at] = lamp(F64.from_bits(u64(bits)), true)
+    reported(studio, levels, meter, Camera {}) <= 18
+  })
+
+  for over in 0..=1 {
+    studio.lights[at] = lamp(F64.from_bits(u64(first_over - 1 + over)), true)
+    expect Gauge(meter, 18, studio, Camera {}).excess(levels) == over
+  }
+}
+
+fn Faint.lamp(self, locked: Bool) -> Light {
+  lamp((10_000.0 + 37.1 * F64(@digits)) * F64(-@halvings).exp2(), locked)
 }
 
 // The search relies on this.

@@ -48,3 +48,9 @@ END
 
 expect_powers 0.018 100 897.97694 6 '1/8+1/3 1/8+2/3 1/8+1/3 1/8+1/3 1/8+2/3 1/8+2/3'
 expect_powers 0.018 1000 89.797694 6 '1/8+1/3 1/8+2/3 1/8+1/3 1/8+1/3 1/8+2/3 1/8+2/3'
+
+# These move the reading so little that rounding could matter at any setting, so a closer estimate
+# wouldn't help. Nor may it matter where in the list the locked lights come.
+for place in 0 1 2 3 4 5 6; do
+  expect_powers 1.8e-8 1000 89.79771217245774 $place '1/16+2/3 1/8 1/8 1/8+1/3 1/8+1/3 1/8+2/3'
+done
