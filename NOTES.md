@@ -22,7 +22,8 @@ Rules 1 to 5 and 16 hold at every point, wherever it stands and faces.
 10. `--solve` never changes a locked light.
 11. With the found powers written into the setup, the readings and the map are the same, and solving
     again changes nothing.
-12. Six unlocked lights and eight wants are solved within five seconds. Drawing a map is extra.
+12. Six unlocked lights and eight wants are solved within five seconds, with up to 1,000 locked
+    lights. Drawing a map is extra.
 13. `--camera-labels` changes only how f-stops are written, and never a reading, a power, a miss or
     the map.
 14. `--target` and a want take either spelling. The option alone decides how the report writes them.

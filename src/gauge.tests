@@ -32,6 +32,14 @@ test "the estimate serves for ordinary light" {
   expect gauge.estimate(dials.written(studio)) == 18
 }
 
+test "locked lights need no tables if they come before or after all of the unlocked ones" {
+  base = setup.parse(face)
+  key = Light { ..base.lights[0], locked: true }
+  studio = Setup { ..base, lights: [key] + base.lights + [key] }
+  gauge = Gauge(base.points[0].meter(), 0, studio, Camera {})
+  expect gauge.sums.size == 1 and gauge.edges.size == gauge.readings.size - 1
+}
+
 test "a gauge reads as the report would for any lights at all" (
   lights: [Light; 6],
   levels: Levels,
@@ -95,6 +103,9 @@ test "and wherever in the list the locked lights come, however faint each light 
     for faint in group { studio.lights.push(faint.lamp(true)) }
     if dial < dials.count { studio.lights.push(unlocked[dial].lamp(false)) }
   }
+
+  expect Gauge(meter, 0, studio, Camera {}).reading(levels)
+    == reported(studio, levels, meter, Camera {})
 
   // One more light is set to the very last float that reads f/8, and then to the first that
   // doesn't.

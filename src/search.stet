@@ -138,8 +138,12 @@ fn Problem.dial_to_halve(self, low: Metered, high: Metered) -> Dial? {
   for dial in 0..dials.count {
     (from, to) = (low.levels[dial], high.levels[dial])
     if from == to { continue }
-    swing =
-      @gauges.get(open).map(gauge => gauge.lux_from(dial, to) - gauge.lux_from(dial, from)) else 0.0
+    swing = if open < @gauges.size {
+      @gauges[open].lux_from(dial, to) - @gauges[open].lux_from(dial, from)
+    } else {
+      0.0
+    }
+
     if chosen is none or swing > widest { (chosen, widest) = (dial, swing) }
   }
 

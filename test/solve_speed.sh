@@ -16,12 +16,16 @@ point() { printf '{"name": "p", "position": [0, 0], "want": "%s"}' "$1"; }
 
 # This is the hardest kind that's known. The lights are much alike, and the last two wants pull the
 # one reading both ways, so every setting along both edges of f/8 has to be ruled out.
-for locked_count in 0 1000; do
+# Locked lights cost the most just after the fourth unlocked one, so they're tried there too.
+for locked_counts in '0 0' '1000 0' '0 1000'; do
+  set -- $locked_counts
   {
     echo '{"plane": {"left": -1, "right": 1, "bottom": -1, "top": 1}, "lights": ['
     for x in -0.5 -0.3 -0.1; do strobe $x 16 false; echo ,; done
-    for _ in $(seq $locked_count); do strobe 0 0.01 true; echo ,; done
-    for x in 0.1 0.3; do strobe $x 16 false; echo ,; done
+    for _ in $(seq $1); do strobe 0 0.01 true; echo ,; done
+    strobe 0.1 16 false; echo ,
+    for _ in $(seq $2); do strobe 0 0.01 true; echo ,; done
+    strobe 0.3 16 false; echo ,
     strobe 0.5 16 false
     echo '], "points": ['
     for _ in 1 2 3 4 5 6; do point f/8; echo ,; done
@@ -31,7 +35,7 @@ for locked_count in 0 1000; do
 
   # The limit is on processor time, since other scripts run beside this one.
   (ulimit -t "$seconds"; exec "$PROGRAM" setup.json --solve > out) ||
-    { echo "with $locked_count locked lights, --solve failed or took over $seconds s"; exit 1; }
+    { echo "with $1 and $2 locked lights, --solve failed or took over $seconds s"; exit 1; }
 
   tail -n 3 out > last_rows
   diff - last_rows <<'END'
