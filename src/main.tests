@@ -751,3 +751,61 @@ test "a point that touches a light's face gets nothing from it" with scenarios {
       """,
   )
 }
+
+test "mirror images keep their order in the ratios, however faintly they're lit" with scenarios {
+  strobe = `"shape": {"type": "strobe", "diameter": 0.005}, "output": {"guide_number": 28}`
+  expect_report(
+    """
+      \{"plane": \{"left": -1, "right": 1, "bottom": 0, "top": 2},
+       "lights": [
+        \{"name": "left", "position": [-0.9, 1.5, 4.7], "aim": \{"pan": 70, "tilt": 35}, {strobe}},
+        \{"name": "right", "position": [0.9, 1.5, 4.7], "aim": \{"pan": -70, "tilt": 35}, {strobe}}],
+       "points": [\{"name": "A", "position": [-0.9, 1.3, 0.2], "facing": \{"pan": -90}},
+                  \{"name": "B", "position": [0.9, 1.3, 0.2], "facing": \{"pan": 90}}]}
+      """,
+    "",
+    """
+      ISO 100, 1/125 s
+
+      light  power  aimed at
+      left   1/1    12.01, 11.12
+      right  1/1    -12.01, 11.12
+
+      #  point   lux    EV  f-stop    lit by
+      1  A      0.23  -3.4  too dark  left 100%
+      2  B      0.23  -3.4  too dark  right 100%
+
+      brighter  dimmer  stops  ratio
+      A         B         0.0  1.0:1
+
+      """,
+  )
+}
+
+test "a later point comes first only if it has over a thousandth more light" with scenarios {
+  expect_report(
+    softbox_with(`"position": [0, 1, 2], "power": "1/8"`, 0.6, 0.6, [
+      `{"name": "A", "position": [0.06, 1]}`,
+      `{"name": "B", "position": [0.02, 1]}`,
+      `{"name": "C", "position": [0, 1]}`,
+    ]),
+    "",
+    """
+      ISO 100, 1/125 s
+
+      light  power  aimed at
+      key    1/8    0.00, 1.00
+
+      #  point   lux    EV  f-stop   lit by
+      1  A      7421  11.5  f/4+2/3  key 100%
+      2  B      7432  11.5  f/4+2/3  key 100%
+      3  C      7434  11.5  f/4+2/3  key 100%
+
+      brighter  dimmer  stops  ratio
+      B         A         0.0  1.0:1
+      C         A         0.0  1.0:1
+      B         C         0.0  1.0:1
+
+      """,
+  )
+}
