@@ -202,3 +202,50 @@ test "the report agrees with a plain sum of point lights" (
     expect shows(row[3].trim_suffix(":1"), ratio, 0.1)
   }
 }
+
+// Returns the names in the ratios' row for two points, with the brighter first.
+fn order_of(pair: Setup) -> Text { cells(text(pair, Camera {}), 2)[0][..2].join("") }
+
+type Tenths = Int where -50 <= it <= 50
+type Diameter = Int where 1 <= it <= 10  // In millimeters. The smallest lose the most to rounding.
+
+fn meters(tenths: Int) -> F64 { F64(tenths) / 10.0 }
+
+test "a point and its mirror image keep their order, under a mirrored pair of lights" (
+  place: [Tenths; 3],
+  spot: [Tenths; 3],
+  steps: [Steps; 4],
+  diameter: Diameter,
+) {
+  var pair = studio([], [])
+  for (name, side) in [("a", 1.0), ("b", -1.0)] {
+    pair.lights.push(Light {
+      name,
+      position: [side * meters(place[0]), meters(place[1]), meters(place[2].abs())],
+      aim: Aim { pan: 20.0 * side * F64(steps[0]), tilt: 5.0 * F64(steps[1]) },
+      shape: :strobe(Disc { diameter: F64(diameter) / 1000.0 }),
+      output: :guide_number(28.0),
+    })
+
+    pair.points.push(Point {
+      name,
+      position: [side * meters(spot[0]), meters(spot[1]), meters(spot[2].abs())],
+      facing: Aim { pan: 10.0 * side * F64(steps[2]), tilt: 5.0 * F64(steps[3]) },
+    })
+  }
+
+  expect order_of(pair) == "ab"
+}
+
+type Exponent = Int where -300 <= it <= 8
+
+test "two points swap places just if the later has over a thousandth more light, however much" (
+  exponent: Exponent,
+) {
+  candela = (10.0).powi(exponent)
+  for ratio in [0.0, 0.5, 0.999, 1.0, 1.000001, 1.000999, 1.001001, 2.0] {
+    // Back to back, these each reach one point.
+    lights = [lamp("key", candela, pan: -90.0), lamp("fill", candela * ratio, pan: 90.0)]
+    expect order_of(studio(lights, [-1.0, 1.0])) == if ratio > 1.001 { "ba" } else { "ab" }
+  }
+}
