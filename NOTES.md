@@ -42,8 +42,8 @@ Rules 1 to 5 and 16 hold at every point, wherever it stands and faces.
   that it's too dark or too bright.
 - A point that stands out must have its x and y within the plane's edges, so its ring is on the map.
 - Two points, or two lights, may have the same name.
-- A point with no light has no exposure value, f-stop or ratio. Equally lit points keep their order
-  in the ratios. A ratio of more than 1,024 stops is given in stops alone.
+- A point with no light has no exposure value, f-stop or ratio. A ratio of more than 1,024 stops is
+  given in stops alone.
 - `--target` says when a light would have to leave its power range, and by how much. It's an error
   if there's no first point, or no light reaches it.
 - If `--solve` has several reasons to fail, it gives the first of these: no want, a wanted point that

@@ -77,8 +77,9 @@ fn ratios_table(setup: Setup, sources: [Source]) -> Text {
   var rows: List<List<Text>> = [["brighter", "dimmer", "stops", "ratio"]]
   for i in 0..luxes.size {
     for j in i + 1..luxes.size {
-      // Points that differ only by rounding, as mirror images do, stay in the setup's order.
-      (brighter, dimmer) = if luxes[j] > luxes[i] * (1.0 + 1e-9) { (j, i) } else { (i, j) }
+      // Points within a thousandth of each other count as equally lit, and keep the setup's order.
+      is_later_brighter = (luxes[j] - luxes[i]) * 1000.0 > luxes[i]
+      (brighter, dimmer) = if is_later_brighter { (j, i) } else { (i, j) }
       (stops, ratio) = ratio_cells(luxes[brighter], luxes[dimmer])
       rows.push([setup.points[brighter].name, setup.points[dimmer].name, stops, ratio])
     }

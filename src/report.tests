@@ -91,7 +91,7 @@ test "every pair of points has a ratio, with the brighter one first" {
 
 test "points swap places for a slight difference, but not for a rounding error" {
   lights = [lamp("key", 1000.0)]
-  expect text(studio(lights, [0.001, 0.0]), Camera {})
+  expect text(studio(lights, [0.03, 0.0]), Camera {})
     .ends_with("\nb         a         0.0  1.0:1\n")
   expect text(studio(lights, [1.0 + 1e-12, 1.0]), Camera {})
     .ends_with("\na         b         0.0  1.0:1\n")
@@ -197,7 +197,7 @@ test "the report agrees with a plain sum of point lights" (
   expect ratios.map(row => row[..2].sorted().join("")) == ["ab", "ac", "ad", "bc", "bd", "cd"]
   for row in ratios {
     ratio = luxes[row[0][0] - 'a'] / luxes[row[1][0] - 'a']
-    expect ratio > 0.9999
+    expect ratio > 0.9999 * if row[0] < row[1] { 1.0 / 1.001 } else { 1.001 }
     expect shows(row[2], ratio.log2(), 0.1)
     expect shows(row[3].trim_suffix(":1"), ratio, 0.1)
   }
