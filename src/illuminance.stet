@@ -87,6 +87,7 @@ pub fn Source.lux_at(self, meter: Meter) -> Lux {
   claim if every corner in @outline { meter.depth_of(corner) <= 1e-9 } { result == 0.0 }
 
   claim result <= 2e41  // That's loose, but enough to show that `total` can't overflow.
+  claim never panics except [checked_math.library_fault]
 
   if @is_behind_plane() or @facing.dot(meter.place - @center) <= edge_on_depth { return 0.0 }
   if @outline.all(corner => meter.depth_of(corner) <= edge_on_depth) { return 0.0 }
