@@ -59,8 +59,8 @@ Rules 1 to 5 and 16 hold at every point, wherever it stands and faces.
 - Each marked point is a cross or a ring on the map, and its number goes over, beside or under it,
   wherever it hides nothing and is no nearer to another point. In a crowd with no such place, it's
   left out with no warning. A pan or tilt of 360 isn't 0, so it gets a ring.
-- The white space after `P3` or `P6` is a space, a tab, a line feed, a vertical tab, a form feed or a
-  carriage return. A file of just `P6` isn't a PPM.
+- The white space after `P3` or `P6` is a space, a tab, a line feed, a vertical tab, a form feed or
+  a carriage return. A file of just `P6` isn't a PPM.
 - `/dev/stdout` is a link too. So if standard output is a file that already holds something else,
   `--map /dev/stdout` is refused.
 - A misspelled `want` or `locked` is refused even without `--solve`.
