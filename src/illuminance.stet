@@ -93,8 +93,14 @@ pub fn Source.lux_at(self, meter: Meter) -> Lux {
   if @outline.all(corner => meter.depth_of(corner) <= edge_on_depth) { return 0.0 }
 
   // The outline has been cut along the plane already.
-  if meter.is_flat() { return @luminance * falloff(@outline, meter) }
-  @luminance * falloff(part_in_front(@outline, meter), meter)
+  view = if meter.is_flat() {
+    falloff(@outline, meter)
+  } else {
+    falloff(part_in_front(@outline, meter), meter)
+  }
+
+  prove 0.0 <= @luminance * view <= 2e41
+  @luminance * view
 }
 
 // Integrates cos(at the light) * cos(at the surface) / distance^2 over a polygon. Lambert's formula
