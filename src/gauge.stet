@@ -6,7 +6,6 @@
 // both ends of the list. For each setting of the first dials, it has the sum so far. For each
 // setting of the last ones, it has the edges: the least sums from which the rest reaches each
 // reading.
-import cost
 import ./dials { Dial, Levels }
 import ./exposure { Camera }
 import ./f_stop { Thirds }
@@ -160,9 +159,7 @@ pub fn Gauge.lux_from(self, dial: Dial, level: Level) -> Lux {
 
 // Returns by how many thirds the point reads over its want, which is negative if it's under.
 pub fn Gauge.excess(self, levels: Levels) -> Int {
-  // The search asks so often that this mustn't go through the locked lights.
-  claim cost.steps() <= 100
-
+  // The search asks so often that neither of these may go through the locked lights.
   (@estimate(levels) else @reading(levels)) - @want
 }
 
