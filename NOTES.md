@@ -1,46 +1,38 @@
 # Notes
 
-## Open questions
-None.
-
 ## Rules that must always hold
-Rules 1 to 5 and 16 hold at every point, wherever it stands and faces.
-1. A light whose center is on or behind the plane adds nothing.
-2. A light that points away from a spot adds nothing to that spot.
-3. Adding a light never lowers the illuminance anywhere.
-4. Light falls off with the square of the distance, and with the cosine at the light and at the
+Rules 1 to 4 hold at every point, wherever it stands and faces.
+1. Only the part of a light that's in front of both the meter and the plane counts. A light adds
+   nothing at all if its center is on or behind the plane, if it points away from the point or is
+   edge-on to it, or if it only touches the point's horizon. Within a billionth of a meter counts as
+   edge-on, or as touching, wherever in the studio they stand.
+2. Adding a light never lowers the illuminance anywhere.
+3. Light falls off with the square of the distance, and with the cosine at the light and at the
    surface.
-5. Twice the light is one stop more, in the exposure value, the f-stop and the ratio.
-6. An f-stop has its standard label, and the label reads back as the same count of third stops. So
-   does the label that `--camera-labels` gives it.
-7. The map's color at a spot stands for the f-stop that the report would give for a point that lies
+4. Twice the light is one stop more, in the exposure value, the f-stop and the ratio.
+5. An f-stop has its standard label and a camera's. Each reads back as the same count of third stops,
+   so `--target` and a want take either. `--camera-labels` alone decides which the report writes, and
+   never changes a reading, a power, a miss or the map.
+6. The map's color at a spot stands for the f-stop that the report would give for a point that lies
    flat there.
-8. Only the part of a light that's in front of both the meter and the plane counts.
-9. No allowed setting of the powers beats the one that `--solve` gives: by each wanted point's miss
-   in turn, then by the thirds of change, and then by the lower power for the first light that
-   differs.
-10. `--solve` never changes a locked light.
-11. With the found powers written into the setup, the readings and the map are the same, and solving
-    again changes nothing.
-12. Six unlocked lights and eight wants are solved within five seconds, with up to 1,000 locked
-    lights. Drawing a map is extra.
-13. `--camera-labels` changes only how f-stops are written, and never a reading, a power, a miss or
-    the map.
-14. `--target` and a want take either spelling. The option alone decides how the report writes them.
-15. Saving a map never destroys a file that holds anything but a PPM.
-16. A light that's edge-on to a point, or only touches its horizon, adds nothing, wherever in the
-    studio they stand. Within a billionth of a meter counts as edge-on, or as touching.
+7. `--solve` never changes a locked light, and no allowed setting of the other powers beats the one
+   that it gives: by each wanted point's miss in turn, then by the thirds of change, and then by the
+   lower power for the first light that differs.
+8. With the found powers written into the setup, the readings and the map are the same, and solving
+   again changes nothing.
+9. Six unlocked lights and eight wants are solved within five seconds, with up to 1,000 locked
+   lights. Drawing a map is extra.
+10. Saving a map never destroys a file that holds anything but a PPM.
 
 ## Other rules
-- A light's face glows evenly, with cosine falloff. There are no beam angles, grids, shadows, bounce
-  or ambient light. A strobe's disc is taken as a 12-sided shape of the same area.
+- A light's face glows evenly. There are no beam angles, grids, bounce or ambient light. A strobe's
+  disc is taken as a 12-sided shape of the same area.
 - A flash counts as the steady light that would give the same exposure while the shutter is open. So
   its f-stop is the same at any shutter speed, while its lux and exposure value change.
-- The exposure value is at the chosen ISO: log2(lux × ISO / 250), as on a flat incident meter.
-- The suggested f-stop is the nearest third, and a tie goes to the smaller aperture. It's written as
-  `f/5.6+1/3`, or with `--camera-labels` as `f/6.3`. The series runs from f/0.5 to f/256+2/3, and past
-  that it's too dark or too bright.
-- A point that stands out must have its x and y within the plane's edges, so its ring is on the map.
+- The exposure value is at the chosen ISO: log2(lux × ISO / 250), as on an incident meter with no
+  dome.
+- The suggested f-stop is the nearest third, and a tie goes to the smaller aperture. The series runs
+  from f/0.5 to f/256+2/3, and past that it's too dark or too bright.
 - Two points, or two lights, may have the same name.
 - A point with no light has no exposure value, f-stop or ratio. A ratio of more than 1,024 stops is
   given in stops alone.
@@ -56,11 +48,11 @@ Rules 1 to 5 and 16 hold at every point, wherever it stands and faces.
 - The map's colors run down from its brightest stop, for at most 8 stops, or as far as the marked
   points would need if they lay flat. So the same color can mean another f-stop on another map. Light
   that's off the scale is "less" or "more" in the legend, and no light is "none".
-- Each marked point is a cross or a ring on the map, and its number goes over, beside or under it,
-  wherever it hides nothing and is no nearer to another point. In a crowd with no such place, it's
-  left out with no warning. A pan or tilt of 360 isn't 0, so it gets a ring.
+- A marked point's number goes over, beside or under it on the map, wherever it hides nothing and is
+  no nearer to another point. In a crowd with no such place, it's left out with no warning.
+- A pan or tilt of 360 isn't 0, so such a point gets a ring.
 - The white space after `P3` or `P6` is a space, a tab, a line feed, a vertical tab, a form feed or
-  a carriage return. A file of just `P6` isn't a PPM.
+  a carriage return.
 - `/dev/stdout` is a link too. So if standard output is a file that already holds something else,
   `--map /dev/stdout` is refused.
 - A misspelled `want` or `locked` is refused even without `--solve`.
