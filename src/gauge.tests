@@ -1,5 +1,7 @@
 import sim
 import ./geometry { Disc }
+import ./lookup { unlit }
+import ./setup { Light }
 
 const face: [u8] = embed "../examples/face.json"
 
@@ -22,22 +24,14 @@ test "a gauge reads as the report would, at any powers and with any lights locke
     gauge = Gauge(point.meter(), want, studio, camera)
     expected = reported(studio, levels, point.meter(), camera)
     expect gauge.excess(levels) == expected - want
-    expect gauge.reading(levels) == expected
+    expect gauge.lookup.reading(gauge.parts, levels) == expected
   }
 }
 
 test "the estimate serves for ordinary light" {
   studio = setup.parse(face)
   gauge = Gauge(studio.points[0].meter(), 0, studio, Camera {})
-  expect gauge.estimate(dials.written(studio)) == 18
-}
-
-test "locked lights need no tables if they come before or after all of the unlocked ones" {
-  base = setup.parse(face)
-  key = Light { ..base.lights[0], locked: true }
-  studio = Setup { ..base, lights: [key] + base.lights + [key] }
-  gauge = Gauge(base.points[0].meter(), 0, studio, Camera {})
-  expect gauge.sums.size == 1 and gauge.edges.size == gauge.readings.size - 1
+  expect gauge.estimate.reading(gauge.parts, dials.written(studio)) == 18
 }
 
 test "a gauge reads as the report would for any lights at all" (
@@ -104,8 +98,8 @@ test "and wherever in the list the locked lights come, however faint each light 
     if dial < dials.count { studio.lights.push(unlocked[dial].lamp(false)) }
   }
 
-  expect Gauge(meter, 0, studio, Camera {}).reading(levels)
-    == reported(studio, levels, meter, Camera {})
+  gauge = Gauge(meter, 0, studio, Camera {})
+  expect gauge.lookup.reading(gauge.parts, levels) == reported(studio, levels, meter, Camera {})
 
   // One more light is set to the very last float that reads f/8, and then to the first that
   // doesn't.

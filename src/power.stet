@@ -4,6 +4,8 @@ import ./f_stop
 pub const lowest = -27  // 1/512
 pub const highest = 0   // 1/1
 
+pub const level_count = highest - lowest + 1
+
 // In third stops from full power.
 pub type Level = Int where lowest <= it <= highest
 
@@ -12,7 +14,7 @@ pub data Power { level: Level }
 pub const full = Power { level: highest }
 
 // The prover can't follow `exp2`, but it can read a table.
-const fractions = List.filled_by(highest - lowest + 1, i => (F64(lowest + i) / 3.0).exp2())
+const fractions = List.filled_by(level_count, i => (F64(lowest + i) / 3.0).exp2())
 
 pub fn Power.fraction(self) -> F64 {
   claim 0.0 < result <= 1.0

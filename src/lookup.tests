@@ -1,0 +1,12 @@
+import ./setup { Light, Setup }
+
+const face: [u8] = embed "../examples/face.json"
+
+test "locked lights need no tables if they come before or after all of the unlocked ones" {
+  base = setup.parse(face)
+  key = Light { ..base.lights[0], locked: true }
+  studio = Setup { ..base, lights: [key] + base.lights + [key] }
+  Lookup { head, tail } =
+    Lookup(Parts(base.points[0].meter(), studio, exposure.usual_shutter), Camera {})
+  expect head.sums.size == 1 and tail.thresholds.size == tail.readings.size - 1
+}
