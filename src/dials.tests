@@ -1,7 +1,7 @@
-const face: [u8] = embed "../examples/face.json"
+import ./samples { face }
 
 test "the dials belong to the unlocked lights, in order" {
-  var studio = setup.parse(face)
+  var studio = face()
   studio.lights[1].locked = true
   expect needed_by(studio.lights) == 3
 

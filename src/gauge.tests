@@ -1,9 +1,7 @@
 import sim
-import ./geometry { Disc }
 import ./lookup { unlit }
+import ./samples { face, shutter_speed, strobe }
 import ./setup { Light }
-
-const face: [u8] = embed "../examples/face.json"
 
 fn reported(studio: Setup, levels: Levels, meter: Meter, camera: Camera) -> Int {
   camera.thirds(dials.turned_to(levels, studio).lux_at(meter, camera.shutter)) else unlit
@@ -15,10 +13,10 @@ test "a gauge reads as the report would, at any powers and with any lights locke
   iso: exposure.Iso,
   want: Thirds,
 ) {
-  var studio = setup.parse(face)
+  var studio = face()
   for i, edit light in studio.lights { light.locked = locks[i] }
   studio.lights[1].output = :candela(5000.0)
-  shutter = exposure.Shutter.read(each("1/125", "2")) else panic("it's a shutter speed")
+  shutter = shutter_speed(each("1/125", "2"))
   camera = Camera { iso, shutter }
   for point in studio.points {
     gauge = Gauge(point.meter(), want, studio, camera)
@@ -29,7 +27,7 @@ test "a gauge reads as the report would, at any powers and with any lights locke
 }
 
 test "the estimate serves for ordinary light" {
-  studio = setup.parse(face)
+  studio = face()
   gauge = Gauge(studio.points[0].meter(), 0, studio, Camera {})
   expect gauge.estimate.reading(gauge.parts, dials.written(studio)) == 18
 }
@@ -39,24 +37,18 @@ test "a gauge reads as the report would for any lights at all" (
   levels: Levels,
   facing: geometry.Aim,
 ) {
-  studio = Setup { ..setup.parse(face), lights }
+  studio = Setup { ..face(), lights }
   meter = setup.Point { name: "a", position: [0.0, 1.0, 0.5], facing }.meter()
   expect Gauge(meter, 0, studio, Camera {}).excess(levels)
     == reported(studio, levels, meter, Camera {})
 }
 
 fn lamp(candela: F64, locked: Bool) -> Light {
-  Light {
-    name: "lamp",
-    position: [0.0, 1.6, 1.0],
-    shape: :strobe(Disc { diameter: 0.1 }),
-    output: :candela(candela),
-    locked,
-  }
+  Light { ..strobe([0.0, 1.6, 1.0], :candela(candela), diameter: 0.1), locked }
 }
 
 test "and on each side of the edge of a third, where the order of adding decides" {
-  base = setup.parse(face)
+  base = face()
   meter = base.points[2].meter()
   thirds = each(0..24)
   edge = ((F64(thirds) - 0.5) / 3.0).exp2() * 250.0 * 125.0 / 100.0
@@ -90,7 +82,7 @@ test "and wherever in the list the locked lights come, however faint each light 
   levels: Levels,
 ) {
   set_time_limit(120s)
-  base = setup.parse(face)
+  base = face()
   meter = base.points[2].meter()
   var studio = Setup { ..base, lights: [] }
   for dial, group in locked {
@@ -122,7 +114,7 @@ fn Faint.lamp(self, locked: Bool) -> Light {
 
 // The search relies on this.
 test "turning a dial up never lowers a reading" (lights: [Light; 6], levels: Levels, dial: Dial) {
-  base = setup.parse(face)
+  base = face()
   for studio in [base, Setup { ..base, lights }] {
     gauge = Gauge(base.points[2].meter(), 0, studio, Camera {})
     var turned = levels, readings = List<Int>()
@@ -136,7 +128,7 @@ test "turning a dial up never lowers a reading" (lights: [Light; 6], levels: Lev
 }
 
 test "no light at all reads lower than the faintest light" {
-  base = setup.parse(face)
+  base = face()
   gauge =
     Gauge(base.points[2].meter(), 0, Setup { ..base, lights: [lamp(1e-322, false)] }, Camera {})
   expect gauge.excess(dials.lowest) == unlit
@@ -144,9 +136,9 @@ test "no light at all reads lower than the faintest light" {
 }
 
 test "light of any magnitude reads as in the report, with the most extreme cameras" {
-  base = setup.parse(face)
+  base = face()
   meter = base.points[2].meter()
-  shutter = exposure.Shutter.read(each("1e-6", "1e6")) else panic("it's a shutter speed")
+  shutter = shutter_speed(each("1e-6", "1e6"))
   camera = Camera { iso: each(1, 10_000_000), shutter }
   for exponent in -323..=9 {
     studio = Setup { ..base, lights: [lamp((10.0).pow(F64(exponent)), true)] }

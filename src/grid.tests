@@ -1,7 +1,11 @@
-import vectors { vec3 }
-import ./geometry { Aim, Disc }
+import ./samples { shutter_speed, strobe }
 
 const wall = Plane { left: -1.0, right: 3.0, bottom: 0.0, top: 2.0 }
+
+// A light a meter from the wall, which gives f/8 straight ahead.
+fn lamp_at(x: geometry.Coordinate, y: geometry.Coordinate) -> Source {
+  strobe([x, y, 1.0], :candela(20_000.0), diameter: 0.01).source(exposure.usual_shutter)
+}
 
 test "cells are square, and cover the plane from its top left" {
   grid = Grid(wall, 200, [], Camera {})
@@ -20,8 +24,7 @@ test "a sliver of a plane still has a cell across it" {
 }
 
 test "the brightest cell is under the light" {
-  source = Source(vec3(0.01, 1.49, 1.0), Aim {}, :strobe(Disc { diameter: 0.01 }), 20_000.0)
-  grid = Grid(wall, 200, [source], Camera {})
+  grid = Grid(wall, 200, [lamp_at(0.01, 1.49)], Camera {})
   expect grid.thirds(50, 25) == 18  // f/8
 
   // The far corner's distance squared is 12.07, and with both cosines that costs 7.2 stops.
@@ -30,24 +33,21 @@ test "the brightest cell is under the light" {
 }
 
 test "a cell adds up every light, however many there are" {
-  source = Source(vec3(0.02, 1.5, 1.0), Aim {}, :strobe(Disc { diameter: 0.01 }), 20_000.0)
+  source = lamp_at(0.02, 1.5)
   stops = each(0..=6)
   expect Grid(wall, 100, List.filled(1 << stops, source), Camera {}).thirds(25, 12)
     == 18 + 3 * stops
 }
 
 test "the most light that a setup can give, and the least, are metered" {
-  shutter = exposure.Shutter.read(each("1/1000000", "1000000")) else panic("it's a shutter speed")
-  light = setup.Light {
-    name: "lamp",
-    position: [1000.0, -1000.0, each(5e-324, 2e-9, 1000.0)],
-    aim: Aim { pan: each(0.0, -89.99999999999999) },
-    shape: :strobe(Disc { diameter: each(0.001, 100.0) }),
-    output: each(setup.Output.guide_number(10_000.0), setup.Output.candela(1e-300)),
-  }
+  shutter = shutter_speed(each("1/1000000", "1000000"))
+  z = each(5e-324, 2e-9, 1000.0)
+  output = each(setup.Output.guide_number(10_000.0), setup.Output.candela(1e-300))
+  var light = strobe([1000.0, -1000.0, z], output, diameter: each(0.001, 100.0))
+  light.aim.pan = each(0.0, -89.99999999999999)
 
   corner = Plane { left: 999.998, right: 1000.0, bottom: -1000.0, top: -999.9 }
   camera = Camera { iso: 10_000_000, shutter }
-  is_edge_on = light.position[2] == 5e-324 and light.aim.pan == 0.0
+  is_edge_on = z == 5e-324 and light.aim.pan == 0.0
   expect (Grid(corner, 100, [light.source(shutter)], camera).extremes() is none) == is_edge_on
 }

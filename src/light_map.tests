@@ -4,17 +4,15 @@ import ./geometry
 import ./illuminance
 import ./reading { channels, pixels_of, places_of, text_at }
 import ./report
-
-const portrait: [u8] = embed "../examples/portrait.json"
-const lamp: [u8] = embed "../examples/lamp.json"
+import ./samples { lamp, portrait, shutter_speed, strobe }
 
 test "each pixel has the color of the f-stop at its place, or is on a contour" {
-  studio = Setup { ..setup.parse(portrait), points: [] }
+  studio = Setup { ..portrait(), points: [] }
   camera = Camera { iso: 200 }
   sources = studio.sources(camera.shutter)
   (dimmest, brightest) = Grid(studio.plane, 150, sources, camera).extremes() else panic("it's lit")
   scale = Scale.covering(dimmest, brightest, [])
-  frame = frame_for(setup.parse(portrait).plane, 150)
+  frame = frame_for(portrait().plane, 150)
   picture = draw(studio, camera, 150)
 
   // The plane is 3 by 2.2 meters, so a cell is 2 cm.
@@ -40,21 +38,21 @@ test "each pixel has the color of the f-stop at its place, or is on a contour" {
 }
 
 test "a plane with no light is black" {
-  picture = draw(Setup { ..setup.parse(portrait), lights: [] }, Camera {}, 100)
-  frame = frame_for(setup.parse(portrait).plane, 100)
+  picture = draw(Setup { ..portrait(), lights: [] }, Camera {}, 100)
+  frame = frame_for(portrait().plane, 100)
   expect picture.pixel(frame.left + 10, frame.top + 10) == [0, 0, 0]
 }
 
 test "a marked point gets a white cross at its place" {
   point = Point { name: "ear", position: [0.51, 1.99] }
-  picture = draw(Setup { ..setup.parse(portrait), points: [point] }, Camera {}, 150)
-  frame = frame_for(setup.parse(portrait).plane, 150)
+  picture = draw(Setup { ..portrait(), points: [point] }, Camera {}, 150)
+  frame = frame_for(portrait().plane, 150)
   (x, y) = each((100, 20), (97, 20), (103, 20), (100, 17), (100, 23))
   expect picture.pixel(frame.left + x, frame.top + y) == [255, 255, 255]
 }
 
 test "the rulers' ticks are at their distances" {
-  studio = setup.parse(portrait)
+  studio = portrait()
   picture = draw(studio, Camera {}, 150)
   frame = frame_for(studio.plane, 150)
   expect picture.pixel(frame.left + each(25, 75, 125), frame.top + 111) == channels(ink)
@@ -87,7 +85,7 @@ fn key_in(picture: Picture, frame: Frame) -> Map<List<u8>, Text> {
 // The example, with each light in three places and one of them edge-on, so that some of the plane
 // has no light and some is off the scale.
 fn crowded() -> Setup {
-  var studio = Setup { ..setup.parse(portrait), points: [] }
+  var studio = Setup { ..portrait(), points: [] }
   studio.lights = studio.lights.flat_map(light => [0.0, 0.2, 0.4].map(shift => setup.Light {
     ..light,
     position: [light.position[0] / 2.0 + shift, light.position[1], light.position[2]],
@@ -98,7 +96,7 @@ fn crowded() -> Setup {
 }
 
 test "each cell's color, looked up in the legend, is the f-stop that the report gives there" {
-  studio = each(Setup { ..setup.parse(portrait), points: [] }, crowded())
+  studio = each(Setup { ..portrait(), points: [] }, crowded())
   camera = Camera { iso: each(1, 400, 1_000_000) }
   picture = draw(studio, camera, 100)
   frame = frame_for(studio.plane, 100)
@@ -137,7 +135,7 @@ test "each cell's color, looked up in the legend, is the f-stop that the report 
 test "the legend runs down to a marked point that's past the usual 8 stops" {
   (x, dimmest) = each((3.0, "f/2.8"), (7.0, "f/0.7"))
   studio = Setup {
-    ..setup.parse(lamp),
+    ..lamp(),
     plane: Plane { left: -0.05, right: 9.95, bottom: -0.05, top: 4.95 },
     points: [
       Point { name: "near", position: [0.0, 0.0] },
@@ -153,10 +151,10 @@ test "the legend runs down to a marked point that's past the usual 8 stops" {
 }
 
 test "the title names the camera, and fits over a narrow plane" {
-  shutter = exposure.Shutter.read("1/30") else panic("it's a shutter speed")
+  shutter = shutter_speed("1/30")
   narrow = Plane { left: 0.0, right: 0.01, bottom: -1.0, top: 1.0 }
   (resolution, dot) = each((100, 1), (501, 2))
-  studio = Setup { ..setup.parse(lamp), plane: narrow, points: [] }
+  studio = Setup { ..lamp(), plane: narrow, points: [] }
   picture = draw(studio, Camera { iso: 3200, shutter }, resolution)
   expect text_at(picture, frame_for(narrow, resolution).left, 8 * dot, Font { dot }, ink)
     == "IS0 3200, 1/30 s"
@@ -164,10 +162,7 @@ test "the title names the camera, and fits over a narrow plane" {
 
 test "each marked point has its number in the report over it" {
   places: [[geometry.Coordinate; 2]] = [[0.51, 1.99], [-0.99, 0.99], [0.01, 0.49]]
-  studio = Setup {
-    ..setup.parse(portrait),
-    points: places.map(position => Point { name: "a", position }),
-  }
+  studio = Setup { ..portrait(), points: places.map(position => Point { name: "a", position }) }
 
   picture = draw(studio, Camera {}, 150)
   frame = frame_for(studio.plane, 150)
@@ -178,7 +173,7 @@ test "each marked point has its number in the report over it" {
 }
 
 test "each tick has its own distance beside it" {
-  studio = setup.parse(portrait)
+  studio = portrait()
   picture = draw(studio, Camera {}, 150)
   Frame { left, top, font, .. } = frame_for(studio.plane, 150)
   for (label, x) in [("-1m", 17), ("0m", 70), ("1m", 120)] {
@@ -205,7 +200,7 @@ test "long labels spread the ticks out, so that they don't overlap" {
 // The example's plane with these points, and no lights, which makes it quick to draw.
 fn marked_at(places: [[geometry.Coordinate; 2]]) -> Setup {
   points = places.map(position => Point { name: "a", position })
-  Setup { ..setup.parse(portrait), lights: [], points }
+  Setup { ..portrait(), lights: [], points }
 }
 
 test "a forehead, a nose and a chin each have a cross and a number" {
@@ -305,7 +300,7 @@ fn marked_by_steps(plane: Plane, steps: [(Step, Step)]) -> Setup {
 
 test "any marked points can be told apart, and hide nothing" (plane: Plane, steps: Steps) {
   expect_readable_points(marked_by_steps(plane, steps), 100)
-  expect_readable_points(marked_by_steps(setup.parse(portrait).plane, steps), 100)
+  expect_readable_points(marked_by_steps(portrait().plane, steps), 100)
 }
 
 test "so can points in each corner and in a tight row, in larger lettering" {
@@ -319,7 +314,7 @@ test "so can a crowd, in the middle or against any edge" {
   (across, down, columns) = (each(0, 10, 21), each(0, 10, 21), each(3, 4))
   steps = List.filled_by(12, i => (Step(across + i % columns), Step(down + i / columns)))
   order = each(steps, steps.reversed())
-  expect_readable_points(marked_by_steps(setup.parse(portrait).plane, order), 100)
+  expect_readable_points(marked_by_steps(portrait().plane, order), 100)
 }
 
 test "a long number doesn't run off a map that has no ticks to widen its margin" {
@@ -332,13 +327,7 @@ test "a long number doesn't run off a map that has no ticks to widen its margin"
 // A light at the plane's top left corner, which fades through enough stops to make a long legend.
 fn lit_from_the_corner(plane: Plane) -> Setup {
   side = max(plane.width(), plane.height())
-  light = setup.Light {
-    name: "lamp",
-    position: [plane.left, plane.top, side / 20.0],
-    shape: :strobe(geometry.Disc { diameter: 0.001 }),
-    output: :candela(100.0 * side * side),
-  }
-
+  light = strobe([plane.left, plane.top, side / 20.0], :candela(100.0 * side * side))
   Setup { plane, lights: [light] }
 }
 
@@ -374,9 +363,9 @@ test "on any plane, the title and every tick's label stand whole and apart" (
 }
 
 test "the title shows a shutter speed that has a capital E" {
-  shutter = exposure.Shutter.read("1E-2") else panic("it's a shutter speed")
-  picture = draw(setup.parse(lamp), Camera { shutter }, 100)
-  expect text_at(picture, frame_for(setup.parse(lamp).plane, 100).left, 8, Font { dot: 1 }, ink)
+  shutter = shutter_speed("1E-2")
+  picture = draw(lamp(), Camera { shutter }, 100)
+  expect text_at(picture, frame_for(lamp().plane, 100).left, 8, Font { dot: 1 }, ink)
     .ends_with("-2 s")
 }
 
@@ -391,8 +380,8 @@ test "a point that stands out or turns gets a ring in place of its cross" {
   )
 
   point = Point { name: "ear", position: [0.51, 1.99, z], facing: geometry.Aim { pan, tilt } }
-  picture = draw(Setup { ..setup.parse(portrait), points: [point] }, Camera {}, 150)
-  Frame { left, top, font, .. } = frame_for(setup.parse(portrait).plane, 150)
+  picture = draw(Setup { ..portrait(), points: [point] }, Camera {}, 150)
+  Frame { left, top, font, .. } = frame_for(portrait().plane, 150)
   white = pixels_of(picture, shading.white)
   rows = List.filled_by(7, y => {
     List
@@ -418,7 +407,7 @@ test "apart from its ring, a point leaves the map as it would be if it lay flat"
   point = Point { name: "a", position: [x, 0.0] }
   turned = Point { ..point, position: [x, 0.0, z], facing: geometry.Aim { pan: -30.0 } }
   [flat, ringed] = [point, turned].map(marked => {
-    draw(Setup { ..setup.parse(lamp), plane, points: [marked] }, Camera { iso: 10_000 }, resolution)
+    draw(Setup { ..lamp(), plane, points: [marked] }, Camera { iso: 10_000 }, resolution)
   }) else panic("there are 2")
 
   expect (ringed.width, ringed.height) == (flat.width, flat.height)

@@ -1,9 +1,8 @@
+import ./samples { face }
 import ./setup { Light, Setup }
 
-const face: [u8] = embed "../examples/face.json"
-
 test "locked lights need no tables if they come before or after all of the unlocked ones" {
-  base = setup.parse(face)
+  base = face()
   key = Light { ..base.lights[0], locked: true }
   studio = Setup { ..base, lights: [key] + base.lights + [key] }
   Lookup { head, tail } =

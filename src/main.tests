@@ -2,14 +2,7 @@
 import file_details
 import sim
 import server/scenarios { CommandResult, read_file, read_file_bytes, run_command, write_file }
-
-const portrait: Str = embed "../examples/portrait.json"
-
-// One steady light, which gives 4,000 lux at the point. That's f/4 at ISO 100 and 1/100 s.
-const lamp: Str = embed "../examples/lamp.json"
-
-// A subject two meters in front of the plane, with a want at each point.
-const face: Str = embed "../examples/face.json"
+import ./samples { face_json, lamp_json, lamp_json_wanting, portrait_json, shutter_speed }
 
 // Lights beside a subject, behind the plane, level with it and poking through it.
 const all_around: Str = embed "../test/setups/all_around.json"
@@ -31,7 +24,7 @@ fn lamp_with(candela: Int, power: Str, points: [Str]) -> Text {
 }
 
 fn with_tool(scene: fn()) {
-  files = [("portrait.json", portrait.bytes), ("lamp.json", lamp.bytes)]
+  files = [("portrait.json", portrait_json.bytes), ("lamp.json", lamp_json.bytes)]
   scenarios.run(main, autostart: false, files: files, scene)
 }
 
@@ -61,7 +54,8 @@ test "a target adds power settings to the report" with scenarios {
     expect run_command("portrait.json --target f/8+1/3").stdout.contains("\nkey     1/8+2/3\n")
     expect run_command("portrait.json --target f/7").exit_code == 2
 
-    away = portrait.replace(`"pan": 50`, `"pan": 230`).replace("-35", "145").replace("0.35", "-1")
+    away =
+      portrait_json.replace(`"pan": 50`, `"pan": 230`).replace("-35", "145").replace("0.35", "-1")
     write_file("away.json", away)
     expect run_command("away.json --target f/8")
       == refused(1, "no power setting meets --target, since no light reaches the first point")
@@ -82,8 +76,8 @@ test "the power for a target follows the ISO and the shutter speed" with scenari
 }
 
 test "the map follows the ISO, the shutter speed and the size" with scenarios {
-  camera = Camera { iso: 800, shutter: Shutter.read("1/25") else panic("it's a shutter speed") }
-  expected = light_map.draw(setup.parse(lamp), camera, 120).ppm()
+  camera = Camera { iso: 800, shutter: shutter_speed("1/25") }
+  expected = light_map.draw(samples.lamp(), camera, 120).ppm()
   with_tool(() => {
     expect run_command("lamp.json --iso 800 --shutter 1/25 --map a.ppm --size 120").exit_code == 0
     expect read_file_bytes("a.ppm") == expected
@@ -97,7 +91,7 @@ test "a map is saved beside the same report, and never over the setup" with scen
 
     expect run_command("portrait.json --map ./portrait.json")
       == refused(2, "--map would overwrite the setup file")
-    expect read_file("portrait.json") == portrait
+    expect read_file("portrait.json") == portrait_json
     expect run_command("portrait.json --map missing/a.ppm --size 100")
       == refused(3, `"missing/a.ppm": no such file or folder`)
   })
@@ -106,7 +100,7 @@ test "a map is saved beside the same report, and never over the setup" with scen
 test "a run that's refused leaves the last map alone" with scenarios {
   with_tool(() => {
     write_file("a.ppm", "P6 the last map")
-    write_file("dark.json", lamp.replace("64000", "0"))
+    write_file("dark.json", lamp_json.replace("64000", "0"))
     expect run_command("dark.json --target f/8 --map a.ppm --size 100").exit_code == 1
     expect read_file("a.ppm") == "P6 the last map"
 
@@ -117,7 +111,7 @@ test "a run that's refused leaves the last map alone" with scenarios {
 
 test "a mistake gets a message and an exit code" with scenarios {
   with_tool(() => {
-    write_file("bad.json", portrait.replace("0.18", "0"))
+    write_file("bad.json", portrait_json.replace("0.18", "0"))
     expect run_command("bad.json")
       == refused(1, `bad.json: "lights[2].shape.diameter": must be from 0.001 to 100 meters`)
     expect run_command("x") == refused(2, `"x": no such file or folder`)
@@ -129,7 +123,7 @@ test "a mistake gets a message and an exit code" with scenarios {
 
 test "the report and the target use the readings of points that stand out and turn" with scenarios {
   expect_report(
-    face,
+    face_json,
     "--target f/11",
     """
       ISO 100, 1/125 s
@@ -197,7 +191,7 @@ test "only what's in front of both the meter and the plane counts" with scenario
 
 test "solving the face gives the report that README.md shows" with scenarios {
   expect_report(
-    face,
+    face_json,
     "--solve",
     """
       ISO 100, 1/125 s
@@ -290,11 +284,11 @@ test "a tie leaves the first light lower, and a light that can't help stays put"
 }
 
 test "the found powers, written into the setup, give the same report and map" with scenarios {
-  var by_hand = face.replace(`32}, "power": "1/8"`, `32}, "power": "1/16+2/3"`)
+  var by_hand = face_json.replace(`32}, "power": "1/8"`, `32}, "power": "1/16+2/3"`)
   by_hand = by_hand.replace(`36}, "power": "1/8"`, `36}, "power": "1/128+1/3"`)
   by_hand = by_hand.replace(`28}, "power": "1/8"`, `28}, "power": "1/8+2/3"`)
   with_tool(() => {
-    write_file("face.json", face)
+    write_file("face.json", face_json)
     write_file("by_hand.json", by_hand)
     solved = run_command("face.json --solve --map solved.ppm --size 100")
     plain = run_command("by_hand.json --map plain.ppm --size 100")
@@ -319,13 +313,13 @@ test "a setup that can't be solved gets no report and no map" with scenarios {
     + `"shape": {"type": "softbox", "width": 0.6, "height": 0.9}},`
   nape = `{"name": "nape", "position": [0, 1.6, 1.9], "facing": {"pan": 180}, "want": "f/4"},`
   (studio, message) = each(
-    ("{portrait}", "--solve needs a point that has a want"),
+    ("{portrait_json}", "--solve needs a point that has a want"),
     (
       clashing.replace(`"points": [`, `"points": [` + nape + nape.replace("nape", "neck")),
       "--solve can't meet the want of nape, since no light reaches it",
     ),
     (
-      face.replace(`"lights": [`, `"lights": [` + key.repeat(3)),
+      face_json.replace(`"lights": [`, `"lights": [` + key.repeat(3)),
       "--solve can set 6 lights at most, and 7 are unlocked, so lock some",
     ),
   )
@@ -339,7 +333,7 @@ test "a setup that can't be solved gets no report and no map" with scenarios {
 
 test "--solve and --target don't go together" with scenarios {
   with_tool(() => {
-    write_file("face.json", face)
+    write_file("face.json", face_json)
     outcome = run_command("face.json --solve --target f/8")
     expect (outcome.exit_code, outcome.stdout) == (2, "")
     expect outcome.stderr.contains("--solve and --target can't be used together")
@@ -396,7 +390,7 @@ test "a want takes a camera's label, and the report writes the standard one" wit
 
 test "--camera-labels respells the points' f-stops and the target" with scenarios {
   expect_report(
-    face,
+    face_json,
     "--target f/5.6+1/3 --camera-labels",
     """
       ISO 100, 1/125 s
@@ -432,7 +426,7 @@ test "--camera-labels respells the points' f-stops and the target" with scenario
 }
 
 test "--camera-labels respells what's wanted and what it gets" with scenarios {
-  var studio = face.replace(`"f/8"`, `"f/9"`).replace(`"f/4"`, `"f/4+2/3"`)
+  var studio = face_json.replace(`"f/8"`, `"f/9"`).replace(`"f/4"`, `"f/4+2/3"`)
   studio = studio.replace(`"f/5.6"`, `"f/6.3"`).replace(`"f/8+1/3"`, `"f/13"`)
   expect_report(
     studio,
@@ -542,13 +536,11 @@ test "any other spelling is refused, with or without --camera-labels" with scena
     expect run_command("lamp.json --target {label}{option}")
       == refused(2, "--target {misfit} (see --help)")
 
-    write_file("a.json", lamp_wanting(label))
+    write_file("a.json", lamp_json_wanting(label))
     expect run_command("a.json --solve{option}")
       == refused(1, "a.json: \"points[0].want\": {misfit}")
   })
 }
-
-fn lamp_wanting(label: Str) -> Text { lamp.replace("[0, 0]", "[0, 0], \"want\": \"{label}\"") }
 
 // Returns the words of each line of a report, with each f-stop turned into its count of thirds.
 fn unspelled(report: Str) -> List<List<Text>> {
@@ -567,8 +559,8 @@ test "for every f-stop, neither the option nor how it's typed changes anything e
   )
 
   with_tool(() => {
-    write_file("standard.json", lamp_wanting(standard))
-    write_file("camera.json", lamp_wanting(camera))
+    write_file("standard.json", lamp_json_wanting(standard))
+    write_file("camera.json", lamp_json_wanting(camera))
     plain = run_command(typed_standard)
     respelled = run_command("{typed_standard} --camera-labels")
     expect plain.stdout.contains(" {standard} ") and respelled.stdout.contains(" {camera} ")
@@ -581,7 +573,7 @@ test "for every f-stop, neither the option nor how it's typed changes anything e
 test "--camera-labels leaves the map alone" with scenarios {
   command = each("face.json --size 100", "face.json --size 100 --solve")
   with_tool(() => {
-    write_file("face.json", face)
+    write_file("face.json", face_json)
     expect run_command("{command} --map plain.ppm").exit_code == 0
     expect run_command("{command} --map respelled.ppm --camera-labels").exit_code == 0
     expect read_file_bytes("plain.ppm") is some(ppm) and read_file_bytes("respelled.ppm") == ppm
@@ -590,7 +582,7 @@ test "--camera-labels leaves the map alone" with scenarios {
 
 test "--camera-labels leaves a name alone, even if it looks like an f-stop" with scenarios {
   with_tool(() => {
-    write_file("a.json", lamp.replace("face", "f/4+1/3"))
+    write_file("a.json", lamp_json.replace("face", "f/4+1/3"))
     expect run_command("a.json --target f/4+1/3 --camera-labels").stdout
       .contains("power for f/4.5 at f/4+1/3\n")
   })

@@ -1,19 +1,12 @@
 import ./f_stop
-import ./geometry { Aim, Disc }
+import ./geometry { Aim }
 import ./power { Level, Power }
+import ./samples { portrait, shutter_speed, strobe }
 import ./setup { Light, Plane, Point }
-
-const portrait: [u8] = embed "../examples/portrait.json"
 
 // A small steady light, one meter from the plane unless it's told otherwise.
 fn lamp(name: Str, candela: F64, z: F64 = 1.0, pan: F64 = 0.0) -> Light {
-  Light {
-    name,
-    position: [0.0, 0.0, z],
-    aim: Aim { pan },
-    shape: :strobe(Disc { diameter: 0.001 }),
-    output: :candela(candela),
-  }
+  Light { ..strobe([0.0, 0.0, z], :candela(candela)), name, aim: Aim { pan } }
 }
 
 // Marks the points "a", "b" and so on along the x axis.
@@ -43,7 +36,7 @@ test "each point is metered, and each light's part is shown" {
 
 // A separate sum over 250,000 patches of each light gives the same lux and the same parts.
 test "the example has the report that README.md shows" {
-  expect text(setup.parse(portrait), Camera {}) == """
+  expect text(portrait(), Camera {}) == """
     ISO 100, 1/125 s
 
     light   power     aimed at
@@ -130,12 +123,10 @@ type Meters = Int where -3 <= it <= 3
 type Steps = Int where -9 <= it <= 9
 
 fn Bulb.light(self) -> Light {
+  output: setup.Output = if @is_flash { :guide_number(20.0) } else { :candela(50_000.0) }
   Light {
-    name: "bulb",
-    position: [F64(@x), F64(@y), F64(@z)],
+    ..strobe([F64(@x), F64(@y), F64(@z)], output),
     aim: Aim { pan: 20.0 * F64(@pan), tilt: 20.0 * F64(@tilt) },
-    shape: :strobe(Disc { diameter: 0.001 }),
-    output: if @is_flash { :guide_number(20.0) } else { :candela(50_000.0) },
     power: Power { level: @level },
   }
 }
@@ -174,7 +165,7 @@ test "the report agrees with a plain sum of point lights" (
   // This one reaches every point, so that each has an exposure value.
   all = bulbs + [Bulb { x: 0, y: 1, z: 3, pan: 0, tilt: 0, is_flash: false, level: 0 }]
   (spelling, seconds) = if is_slow { ("2", 2.0) } else { ("1/200", 0.005) }
-  camera = Camera { iso, shutter: exposure.Shutter.read(spelling) else panic("it's a speed") }
+  camera = Camera { iso, shutter: shutter_speed(spelling) }
   xs = [0.3, -2.0, 1.1, 2.6]
   report = text(studio(all.map(bulb => bulb.light()), xs), camera)
   luxes = xs.map(x => all.sum(bulb => bulb.lux(x, seconds)))
@@ -219,12 +210,11 @@ test "a point and its mirror image keep their order, under a mirrored pair of li
 ) {
   var pair = studio([], [])
   for (name, side) in [("a", 1.0), ("b", -1.0)] {
+    (x, y, z) = (side * meters(place[0]), meters(place[1]), meters(place[2].abs()))
     pair.lights.push(Light {
+      ..strobe([x, y, z], :guide_number(28.0), diameter: F64(diameter) / 1000.0),
       name,
-      position: [side * meters(place[0]), meters(place[1]), meters(place[2].abs())],
       aim: Aim { pan: 20.0 * side * F64(steps[0]), tilt: 5.0 * F64(steps[1]) },
-      shape: :strobe(Disc { diameter: F64(diameter) / 1000.0 }),
-      output: :guide_number(28.0),
     })
 
     pair.points.push(Point {

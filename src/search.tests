@@ -1,5 +1,6 @@
 import ./exposure { Camera }
-import ./geometry { Aim, Disc }
+import ./geometry { Aim }
+import ./samples { strobe }
 import ./setup { Light, Plane, Point, Setup }
 
 // There are few places and strengths, so that lights often tie and wants often clash.
@@ -12,10 +13,7 @@ data Wish { x: Place, turn: Place, want: Want }
 
 fn Lamp.light(self, locked: Bool) -> Light {
   Light {
-    name: "lamp",
-    position: [F64(@x), 0.0, 1.5],
-    shape: :strobe(Disc { diameter: 0.1 }),
-    output: :guide_number(8.0 * F64(@strength)),
+    ..strobe([F64(@x), 0.0, 1.5], :guide_number(8.0 * F64(@strength)), diameter: 0.1),
     power: power.Power { level: @level },
     locked,
   }

@@ -1,15 +1,14 @@
 import ./geometry { Disc }
-
-const portrait: [u8] = embed "../examples/portrait.json"
+import ./samples { portrait_json, strobe }
 
 // Returns why the example is refused once it's been changed.
 fn refusal(from: Str, to: Str) -> Text {
-  _ = parse(portrait.replace(from, to)) catch e { return "{e}" }
+  _ = parse(portrait_json.replace(from, to)) catch e { return "{e}" }
   "accepted"
 }
 
 test "the example is read" {
-  setup = parse(portrait)
+  setup = parse(portrait_json)
   expect setup.plane == Plane { left: -1.5, right: 1.5, bottom: 0.2, top: 2.4 }
   expect setup.points[1] == Point { name: "right cheek", position: [0.08, 1.6] }
   expect setup.lights[2] == Light {
@@ -82,15 +81,16 @@ test "a point that stands out has three coordinates, and is still within the pla
 
 test "a point lies flat on the plane unless it says otherwise" {
   flat = each("[1.1, 2.0]", "[1.1, 2.0, 0]", `[1.1, 2.0], "facing": {}`)
-  expect parse(portrait.replace("[1.1, 2.0]", flat)).points[2].meter() == Meter.flat(vec2(1.1, 2.0))
+  expect parse(portrait_json.replace("[1.1, 2.0]", flat)).points[2].meter()
+    == Meter.flat(vec2(1.1, 2.0))
 
-  turned = parse(portrait.replace("[1.1, 2.0]", `[1.1, 2.0, 0.5], "facing": {"pan": -90}`))
+  turned = parse(portrait_json.replace("[1.1, 2.0]", `[1.1, 2.0, 0.5], "facing": {"pan": -90}`))
   expect turned.points[2].meter().place == vec3(1.1, 2.0, 0.5)
   expect turned.points[2].meter().facing == vec3(-1.0, 0.0, 0.0)
 }
 
 test "a point may have a want, and a light may be locked" {
-  wanting = portrait.replace("2.0]", `2.0], "want": "f/5.6+1/3"`)
+  wanting = portrait_json.replace("2.0]", `2.0], "want": "f/5.6+1/3"`)
   studio = parse(wanting.replace(`"1/8"`, `"1/8", "locked": true`))
   expect studio.points.map(point => point.want?.thirds) == [none, none, 16]
   expect studio.lights.map(light => light.locked) == [true, false, false]
@@ -102,14 +102,8 @@ test "a point may have a want, and a light may be locked" {
 }
 
 test "a light shines by its output and its power" {
-  light = Light {
-    name: "lamp",
-    position: [1.0, 3.0, 2.0],
-    shape: :strobe(Disc { diameter: 0.001 }),
-    output: each(Output.candela(20_000.0), Output.guide_number(8.0)),
-    power: Power { level: -6 },
-  }
-
+  output = each(Output.candela(20_000.0), Output.guide_number(8.0))
+  light = Light { ..strobe([1.0, 3.0, 2.0], output), power: Power { level: -6 } }
   expect light.source(exposure.usual_shutter)
     .lux_at(Meter.flat(vec2(1.0, 3.0)))
     .is_near(1250.0, 0.01)
@@ -117,7 +111,7 @@ test "a light shines by its output and its power" {
 
 // The proofs allow a setup that gives no light at all, which this doesn't.
 test "each light that's added to the example brightens its first point" {
-  studio = parse(portrait)
+  studio = parse(portrait_json)
   count = each(0..3)
   spot = studio.points[0].meter()
   fewer = Setup { ..studio, lights: studio.lights[..count] }

@@ -1,12 +1,10 @@
 import ./f_stop { Target, Thirds }
 import ./power { Level, Power }
-
-const face: [u8] = embed "../examples/face.json"
-const lamp: Str = embed "../examples/lamp.json"
+import ./samples { face, lamp_json_wanting }
 
 // Solves for one want, and returns its row. At 64,000 candela, full power gives f/11+2/3.
 fn lamp_row(candela: Str, want: Str) -> Text {
-  text = lamp.replace("64000", candela).replace("[0, 0]", "[0, 0], \"want\": \"{want}\"")
+  text = lamp_json_wanting(want).replace("64000", candela)
   rows = misses_table(solved(setup.parse(text), Camera {}), Camera {}).lines()
   rows[1].words().map(word => "{word}").join(" ")
 }
@@ -23,14 +21,14 @@ test "a light that rounds to nothing at its written power still reaches the poin
 }
 
 test "a wanted point with no light has no number for its miss" {
-  var studio = setup.parse(face)
+  var studio = face()
   studio.points[0].want = Target { thirds: 0 }
   studio.lights = []
   expect misses_table(studio, Camera {}).lines()[1] == "lit cheek     f/1      no light  -"
 }
 
 test "there has to be a want, and light at each wanted point" {
-  var studio = setup.parse(face)
+  var studio = face()
   studio.lights = studio.lights[..1]
   expect solved(studio, Camera {}) fails :no_light("shadow cheek")
   studio.points[1].want = none
@@ -42,7 +40,7 @@ test "there has to be a want, and light at each wanted point" {
 }
 
 test "six lights may be unlocked, and any number locked" {
-  var studio = setup.parse(face)
+  var studio = face()
   studio.points = studio.points[..1]
   key = studio.lights[0]
   studio.lights = List.filled(7, key)
@@ -58,7 +56,7 @@ test "only unlocked powers change, and solving again changes nothing" (
   wants: [Thirds; 4],
   iso: exposure.Iso,
 ) {
-  var studio = setup.parse(face)
+  var studio = face()
   for i, (level, locked) in lights {
     studio.lights[i].power = Power { level }
     studio.lights[i].locked = locked

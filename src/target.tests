@@ -1,9 +1,9 @@
-const portrait: [u8] = embed "../examples/portrait.json"
+import ./samples { portrait, shutter_speed }
 
 fn target(label: Str) -> Target { Target.read(label) else panic("it's a label") }
 
 test "every light moves by the same amount" {
-  expect advice(target("f/11"), setup.parse(portrait), Camera {}) == """
+  expect advice(target("f/11"), portrait(), Camera {}) == """
     light   power for f/11 at left cheek
     key     1/4+1/3
     fill    1/16+2/3
@@ -14,7 +14,7 @@ test "every light moves by the same amount" {
 
 test "with the advised settings, the point meters at the target" {
   wanted = Target { thirds: each(11..=26) }
-  var studio = setup.parse(portrait)
+  var studio = portrait()
   lines = advice(wanted, studio, Camera {}).lines()
   for i, edit light in studio.lights {
     light.power = Power.read(lines[i + 1].cut_last(' ').1 else "") else panic("it's in range")
@@ -25,10 +25,10 @@ test "with the advised settings, the point meters at the target" {
 }
 
 test "they do with any camera, for a mix of flashes and steady lights" {
-  shutter = exposure.Shutter.read(each("1/250", "1/30")) else panic("it's a shutter speed")
+  shutter = shutter_speed(each("1/250", "1/30"))
   camera = Camera { iso: each(50, 320), shutter }
   wanted = Target { thirds: each(19..=21) }
-  var studio = setup.parse(portrait)
+  var studio = portrait()
   studio.lights[1].output = :candela(each(1000.0, 100_000.0))
   lines = advice(wanted, studio, camera).lines()
   for i, edit light in studio.lights {
@@ -44,7 +44,7 @@ expect setting(-27) == "1/512"
 expect setting(-32) == "out of range: 1.7 stops under 1/512"
 
 test "a target needs a point that has light" {
-  studio = setup.parse(portrait)
+  studio = portrait()
   expect advice(target("f/8"), Setup { ..studio, points: [] }, Camera {}) fails :no_point
   expect advice(target("f/8"), Setup { ..studio, lights: [] }, Camera {}) fails :no_light
 }
