@@ -2,7 +2,10 @@
 import file_details
 import sim
 import server/scenarios { CommandResult, read_file, read_file_bytes, run_command, write_file }
-import ./samples { face_json, lamp_json, lamp_json_wanting, portrait_json, shutter_speed }
+import ./samples {
+  face_json, lamp_json, lamp_json_wanting, portrait_json, setup_json, shutter_speed, softbox_json,
+  steady_lamp_json,
+}
 
 // Lights beside a subject, behind the plane, level with it and poking through it.
 const all_around: Str = embed "../test/setups/all_around.json"
@@ -12,16 +15,6 @@ const clashing: Str = embed "../test/setups/clashing.json"
 
 // Two steady lights that mirror each other, and one behind the plane.
 const mirrored: Str = embed "../test/setups/mirrored.json"
-
-// One steady light, a meter from the plane at x = 0, with these points as JSON.
-fn lamp_with(candela: Int, power: Str, points: [Str]) -> Text {
-  """
-    \{"plane": \{"left": -1, "right": 4, "bottom": -1, "top": 1},
-     "lights": [\{"name": "lamp", "position": [0, 0, 1], "output": \{"candela": {candela}},
-                 "shape": \{"type": "strobe", "diameter": 0.01}, "power": "{power}"}],
-     "points": [{points.join(", ")}]}
-    """
-}
 
 fn with_tool(scene: fn()) {
   files = [("portrait.json", portrait_json.bytes), ("lamp.json", lamp_json.bytes)]
@@ -342,7 +335,7 @@ test "--solve and --target don't go together" with scenarios {
 
 test "--target takes a camera's label, and the report writes the standard one" with scenarios {
   expect_report(
-    lamp_with(64_000, "1/16", [`{"name": "face", "position": [0, 0]}`]),
+    setup_json([steady_lamp_json(64_000, "1/16")], [`{"name": "face", "position": [0, 0]}`]),
     "--target f/7.1",
     """
       ISO 100, 1/125 s
@@ -362,10 +355,13 @@ test "--target takes a camera's label, and the report writes the standard one" w
 
 test "a want takes a camera's label, and the report writes the standard one" with scenarios {
   expect_report(
-    lamp_with(64_000, "1/16", [
-      `{"name": "face", "position": [0, 0], "want": "f/10"}`,
-      `{"name": "wall", "position": [1, 0], "want": "f/3.5"}`,
-    ]),
+    setup_json(
+      [steady_lamp_json(64_000, "1/16")],
+      [
+        `{"name": "face", "position": [0, 0], "want": "f/10"}`,
+        `{"name": "wall", "position": [1, 0], "want": "f/3.5"}`,
+      ],
+    ),
     "--solve",
     """
       ISO 100, 1/125 s
@@ -466,12 +462,15 @@ test "--camera-labels respells what's wanted and what it gets" with scenarios {
 
 test "--camera-labels has a camera's exceptions, and keeps the words for the dark" with scenarios {
   expect_report(
-    lamp_with(4_000, "1/1", [
-      `{"name": "near", "position": [0, 0]}`,
-      `{"name": "far", "position": [1.3, 0]}`,
-      `{"name": "corner", "position": [4, 0]}`,
-      `{"name": "back", "position": [0, 0], "facing": {"pan": 180}}`,
-    ]),
+    setup_json(
+      [steady_lamp_json(4_000, "1/1")],
+      [
+        `{"name": "near", "position": [0, 0]}`,
+        `{"name": "far", "position": [1.3, 0]}`,
+        `{"name": "corner", "position": [4, 0]}`,
+        `{"name": "back", "position": [0, 0], "facing": {"pan": 180}}`,
+      ],
+    ),
     "--camera-labels",
     """
       ISO 100, 1/125 s
@@ -499,11 +498,14 @@ test "--camera-labels has a camera's exceptions, and keeps the words for the dar
 
 test "--camera-labels goes to the end of the series, and then it's too bright" with scenarios {
   expect_report(
-    lamp_with(64_000, "1/1", [
-      `{"name": "face", "position": [0, 0]}`,
-      `{"name": "shoulder", "position": [0.6, 0]}`,
-      `{"name": "wall", "position": [3, 0]}`,
-    ]),
+    setup_json(
+      [steady_lamp_json(64_000, "1/1")],
+      [
+        `{"name": "face", "position": [0, 0]}`,
+        `{"name": "shoulder", "position": [0.6, 0]}`,
+        `{"name": "wall", "position": [3, 0]}`,
+      ],
+    ),
     "--shutter 8 --target f/29 --camera-labels",
     """
       ISO 100, 8 s
@@ -588,25 +590,13 @@ test "--camera-labels leaves a name alone, even if it looks like an f-stop" with
   })
 }
 
-// One softbox of guide number 28, with the rest of its fields and the points as JSON.
-fn softbox_with(fields: Str, width: F64, height: F64, points: [Str]) -> Text {
-  """
-    \{"plane": \{"left": -3, "right": 3, "bottom": -1, "top": 3},
-     "lights": [\{"name": "key", {fields}, "output": \{"guide_number": 28},
-                 "shape": \{"type": "softbox", "width": {width}, "height": {height}}}],
-     "points": [{points.join(", ")}]}
-    """
-}
-
 fn not_a_ppm(name: Str) -> CommandResult {
   refused(2, "--map would overwrite {name}, which isn't a PPM")
 }
 
 test "--map *.json leaves the first setup alone, and an old picture is replaced" with scenarios {
-  cheek = softbox_with(`"position": [-1, 1.6, 2], "aim": {"pan": 30}, "power": "1/8"`, 0.6, 0.9, [
-    `{"name": "cheek", "position": [0, 1.6]}`,
-  ])
-
+  key = softbox_json("key", `"position": [-1, 1.6, 2], "aim": {"pan": 30}, "power": "1/8"`)
+  cheek = setup_json([key], [`{"name": "cheek", "position": [0, 1.6]}`])
   report = """
     ISO 100, 1/125 s
 
@@ -689,10 +679,14 @@ test "a file that can't be read is left alone, even if it's a PPM or empty" with
 }
 
 test "--solve refuses a want at a point that's edge-on to the only light" with scenarios {
-  studio = softbox_with(`"position": [1.4, 0, 1], "aim": {"pan": 45}`, 0.6, 0.6, [
-    `{"name": "hem", "position": [0.4, 0], "want": "f/8"}`,
-    `{"name": "shoe", "position": [2, 0], "want": "f/5.6"}`,
-  ])
+  key = softbox_json("key", `"position": [1.4, 0, 1], "aim": {"pan": 45}`, height: 0.6)
+  studio = setup_json(
+    [key],
+    [
+      `{"name": "hem", "position": [0.4, 0], "want": "f/8"}`,
+      `{"name": "shoe", "position": [2, 0], "want": "f/5.6"}`,
+    ],
+  )
 
   with_tool(() => {
     write_file("setup.json", studio)
@@ -704,10 +698,14 @@ test "--solve refuses a want at a point that's edge-on to the only light" with s
 }
 
 test "--solve refuses a want where the only light just touches the horizon" with scenarios {
-  studio = softbox_with(`"position": [0.1, 1.6, 3]`, 0.6, 0.9, [
-    `{"name": "ear", "position": [1.4, 1.6, 2], "facing": {"pan": 45}, "want": "f/8"}`,
-    `{"name": "backdrop", "position": [0, 1.6], "want": "f/4"}`,
-  ])
+  key = softbox_json("key", `"position": [0.1, 1.6, 3]`)
+  studio = setup_json(
+    [key],
+    [
+      `{"name": "ear", "position": [1.4, 1.6, 2], "facing": {"pan": 45}, "want": "f/8"}`,
+      `{"name": "backdrop", "position": [0, 1.6], "want": "f/4"}`,
+    ],
+  )
 
   with_tool(() => {
     write_file("setup.json", studio)
@@ -717,12 +715,21 @@ test "--solve refuses a want where the only light just touches the horizon" with
 }
 
 test "a point that touches a light's face gets nothing from it" with scenarios {
+  key = softbox_json(
+    "key",
+    `"position": [0.4, 0, 0.3], "aim": {"pan": -45}`,
+    width: 1.0,
+    height: 1.0,
+  )
   expect_report(
-    softbox_with(`"position": [0.4, 0, 0.3], "aim": {"pan": -45}`, 1.0, 1.0, [
-      `{"name": "touching", "position": [0.7, 0]}`,
-      `{"name": "in front", "position": [0.699, 0]}`,
-      `{"name": "behind", "position": [0.701, 0]}`,
-    ]),
+    setup_json(
+      [key],
+      [
+        `{"name": "touching", "position": [0.7, 0]}`,
+        `{"name": "in front", "position": [0.699, 0]}`,
+        `{"name": "behind", "position": [0.701, 0]}`,
+      ],
+    ),
     "",
     """
       ISO 100, 1/125 s
@@ -775,12 +782,16 @@ test "mirror images keep their order in the ratios, however faintly they're lit"
 }
 
 test "a later point comes first only if it has over a thousandth more light" with scenarios {
+  key = softbox_json("key", `"position": [0, 1, 2], "power": "1/8"`, height: 0.6)
   expect_report(
-    softbox_with(`"position": [0, 1, 2], "power": "1/8"`, 0.6, 0.6, [
-      `{"name": "A", "position": [0.06, 1]}`,
-      `{"name": "B", "position": [0.02, 1]}`,
-      `{"name": "C", "position": [0, 1]}`,
-    ]),
+    setup_json(
+      [key],
+      [
+        `{"name": "A", "position": [0.06, 1]}`,
+        `{"name": "B", "position": [0.02, 1]}`,
+        `{"name": "C", "position": [0, 1]}`,
+      ],
+    ),
     "",
     """
       ISO 100, 1/125 s
