@@ -6,7 +6,7 @@ test "any angle has a cosine and a sine" (degrees: Degrees) {
 }
 
 // A cosine or a sine could only be rounded past 1 where it's nearly 1.
-test "so does one that's a hair from a quarter turn" {
+test "an angle that's a hair from a quarter turn has a cosine and a sine" {
   quarter = 90.0 * F64(each(-4..=4))
   for halvings in 0..1075 {
     hair = (1.0).ldexp(-halvings)

@@ -47,7 +47,7 @@ fn lamp(candela: F64, locked: Bool) -> Light {
   Light { ..strobe([0.0, 1.6, 1.0], :candela(candela), diameter: 0.1), locked }
 }
 
-test "and on each side of the edge of a third, where the order of adding decides" {
+test "a gauge reads as the report would on each side of a third's edge, where rounding decides" {
   base = face()
   meter = base.points[2].meter()
   thirds = each(0..24)
@@ -76,7 +76,7 @@ data Faint { halvings: Halvings, digits: u8 }
 // The locked lights that come just before each dial, and then those after them all.
 type Locked = List<Faint> where it.size <= 2
 
-test "and wherever in the list the locked lights come, however faint each light is" (
+test "a gauge reads as the report would wherever the locked lights come, however faint each is" (
   unlocked: [Faint; 6],
   locked: [Locked; 7],
   levels: Levels,

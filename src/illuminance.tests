@@ -95,6 +95,17 @@ test "no spot gets more light than if the face filled its whole view" (
   expect light.source().lux_at(flat(light.x, light.y)) <= most * 1.000001
 }
 
+test "no meter gets more light than if the face filled its whole view, wherever it stands and faces" (
+  light: AnyLight,
+  place: [Coordinate; 3],
+  facing: Aim,
+) {
+  most = pi * F64(light.candela) / light.shape.area()
+  for spot in [vec3(place[0], place[1], place[2].abs()), vec3(light.x, light.y, light.z.abs())] {
+    expect light.source().lux_at(Meter(spot, facing)) <= most * 1.000001
+  }
+}
+
 test "a softbox that all but touches the plane lights what's under it with its whole face" {
   source = Source(vec3(0.0, 0.0, each(1.000001e-9, 1e-8)), Aim {}, softbox(1.0, 1.0), 1.0)
   expect is_close(source.lux_at(origin), pi, 1e-6)
@@ -102,7 +113,7 @@ test "a softbox that all but touches the plane lights what's under it with its w
   expect source.lux_at(flat(0.6, 0.0)) < 1e-12
 }
 
-test "one that's within a billionth of a meter of the plane gives nothing to it" {
+test "a softbox that's within a billionth of a meter of the plane gives nothing to it" {
   source =
     Source(vec3(0.0, 0.0, each(1e-9, 1e-100, 1e-162, 5e-324)), Aim {}, softbox(1.0, 1.0), 1.0)
   expect source.lux_at(flat(each(0.0, 0.5, 0.6), 0.0)) == 0.0
@@ -161,17 +172,6 @@ test "a turned meter gets the sum of the patches that are in front of it and of 
   expect (actual == 0.0) == (expected == 0.0)
 }
 
-test "nor does a meter get more than that, wherever it stands and faces" (
-  light: AnyLight,
-  place: [Coordinate; 3],
-  facing: Aim,
-) {
-  most = pi * F64(light.candela) / light.shape.area()
-  for spot in [vec3(place[0], place[1], place[2].abs()), vec3(light.x, light.y, light.z.abs())] {
-    expect light.source().lux_at(Meter(spot, facing)) <= most * 1.000001
-  }
-}
-
 // Anywhere in the studio, in round tenths of a meter, with room for a light and a meter around it.
 data Place { x: Tenths, y: Tenths, z: Tenths }
 
@@ -188,7 +188,7 @@ fn axes(aim: Aim) -> (Vec3, Vec3, Vec3) {
   (across, across.cross(beam), beam)
 }
 
-test "wherever they stand, a point has to be over a billionth of a meter in front of a face" (
+test "anywhere in the studio, a point has to be over a billionth of a meter in front of a face" (
   place: Place,
   aim: Aim,
   offsets: (Offset, Offset),
@@ -204,7 +204,7 @@ test "wherever they stand, a point has to be over a billionth of a meter in fron
   }
 }
 
-test "and a light has to rise by more than that over a meter's horizon" (
+test "a light has to rise by more than a billionth of a meter over a meter's horizon" (
   place: Place,
   aim: Aim,
   facing: Aim,
@@ -237,7 +237,7 @@ test "what's behind the plane doesn't count toward rising over the horizon" {
   expect source.lux_at(Meter(vec3(x + 0.699, 0.0, 0.7), Aim { pan: 135.0 })) > 0.0
 }
 
-test "a flat meter has a horizon too" {
+test "a light that only touches a flat meter's horizon gives it nothing" {
   aim = Aim { pan: 1e-8 }  // This lifts one edge by under a tenth of a billionth.
   expect Source(vec3(0.0, 0.0, 0.9e-9), aim, softbox(1.0, 1.0), 1.0).lux_at(flat(2.0, 0.0)) == 0.0
 }

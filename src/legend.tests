@@ -1,4 +1,4 @@
-import ./reading { channels, text_at }
+import ./pixels { channels, text_at }
 
 const scale = Scale { dimmest: 4, brightest: 6 }
 

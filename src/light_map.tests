@@ -2,7 +2,7 @@ import vectors { vec2 }
 import ./f_stop
 import ./geometry
 import ./illuminance
-import ./reading { channels, pixels_of, places_of, text_at }
+import ./pixels { channels, pixels_of, places_of, text_at }
 import ./report
 import ./samples { lamp, portrait, shutter_speed, strobe }
 
@@ -303,14 +303,14 @@ test "any marked points can be told apart, and hide nothing" (plane: Plane, step
   expect_readable_points(marked_by_steps(portrait().plane, steps), 100)
 }
 
-test "so can points in each corner and in a tight row, in larger lettering" {
+test "points in each corner and in a tight row can be told apart, in larger lettering" {
   corners: List<(Step, Step)> = [(0, 0), (24, 0), (0, 24), (24, 24)]
   steps = corners + List.filled_by(8, i => (Step(5 + i), Step(i % 2)))
   plane = Plane { left: 0.0, right: 2.0, bottom: each(0.5, 0.999), top: 1.0 }
   expect_readable_points(marked_by_steps(plane, steps), 501)
 }
 
-test "so can a crowd, in the middle or against any edge" {
+test "a crowd of points can be told apart, in the middle or against any edge" {
   (across, down, columns) = (each(0, 10, 21), each(0, 10, 21), each(3, 4))
   steps = List.filled_by(12, i => (Step(across + i % columns), Step(down + i / columns)))
   order = each(steps, steps.reversed())

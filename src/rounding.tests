@@ -11,7 +11,7 @@ test "a sum reaches its total, and the float before it doesn't" (total: Bits, ad
   expect_least(F64.from_bits(total), F64.from_bits(added))
 }
 
-test "that holds at each power of two, and for ties" {
+test "the least sum that reaches a total is found at each power of two, and for ties" {
   exponent = each(-1074, -1030, -1022, -1021, -1020, -970, 0, 190)
   for nudge in -3..=3 {
     total = F64(exponent).exp2() * (1.0 + F64(nudge) * F64.epsilon() / 2.0)

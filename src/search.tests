@@ -29,7 +29,8 @@ fn found(lights: [Light], wishes: [Wish]) -> Levels {
   best_levels(gauges, dials.written(studio))
 }
 
-// The ticket's own words. It tries every setting, lowest first, and uses no gauge.
+// A slow model of the search, which uses no gauge. It scores every setting by each miss in turn and
+// then by the thirds of change. It tries the lowest first, so a tie goes to the lower power.
 fn by_trying_all(lights: [Light], wishes: [Wish]) -> List<Int> {
   luxes = wishes.map(wish => lights.map(light => List.filled_by(28, i => {
     Light { ..light, power: power.Power { level: i - 27 } }.source(exposure.usual_shutter)
@@ -71,7 +72,7 @@ test "two dials and a locked light end up as if every setting were tried" (
   expect found(lights, wishes).map(level => Int(level)) == [expected[0], expected[2], 0, 0, 0, 0]
 }
 
-test "so do three dials" (lamps: [Lamp; 3], wishes: [Wish; 3]) {
+test "three dials end up as if every setting were tried" (lamps: [Lamp; 3], wishes: [Wish; 3]) {
   set_time_limit(120s)
   lights = lamps.map(lamp => lamp.light(false))
   expect found(lights, wishes).map(level => Int(level)) == by_trying_all(lights, wishes) + [0, 0, 0]
@@ -97,7 +98,7 @@ test "of two equal lights, the first ends up the lower" {
   expect found([plain_lamp(-9), plain_lamp(-9)], wanting([11]))[..2] == [-11, -9]
 }
 
-test "the sixth dial is turned too" {
+test "the last of the six dials is turned" {
   dark = Lamp { x: 0, strength: 0, level: -5 }.light(false)
   expect found(List.filled(5, dark) + [plain_lamp(-9)], wanting([15])) == [-5, -5, -5, -5, -5, -3]
 }

@@ -24,7 +24,7 @@ test "with the advised settings, the point meters at the target" {
   expect Camera {}.suggestion(lux) == "{wanted}"
 }
 
-test "they do with any camera, for a mix of flashes and steady lights" {
+test "the advised settings meet the target with any camera, for flashes mixed with steady lights" {
   shutter = shutter_speed(each("1/250", "1/30"))
   camera = Camera { iso: each(50, 320), shutter }
   wanted = Target { thirds: each(19..=21) }

@@ -165,7 +165,7 @@ test "--camera-labels leaves a name alone, even if it looks like an f-stop" with
   })
 }
 
-test "any other spelling is refused, with or without --camera-labels" with scenarios {
+test "an f-stop in neither spelling is refused, with or without --camera-labels" with scenarios {
   label = each("f/6.7", "f/5.0", "f/6.3+1/3")
   option = each("", " --camera-labels")
   misfit = "must be a standard f-stop, such as f/8 or f/5.6+1/3"
@@ -179,7 +179,7 @@ test "any other spelling is refused, with or without --camera-labels" with scena
   })
 }
 
-test "for every f-stop, neither the option nor how it's typed changes anything else"
+test "for every f-stop, --camera-labels and how it's typed change nothing but its spelling"
     with scenarios {
   thirds = each(f_stop.widest..=f_stop.narrowest)
   (standard, camera) = (f_stop.label(thirds), f_stop.label(thirds, :camera))
