@@ -32,3 +32,13 @@ test "a mistake gets a message and an exit code" with scenarios {
     expect run_command("--help").stdout.contains("usage")
   })
 }
+
+test "a misspelled field is refused by name" with scenarios {
+  with_tool(() => {
+    write_file("bad.json", portrait_json.replace("tilt", "tlit"))
+    expect run_command("bad.json") == refused(
+      1,
+      `bad.json: "lights[0].aim": line 7: tlit isn't allowed here. Did you mean tilt?`,
+    )
+  })
+}

@@ -56,6 +56,17 @@ test "a map is saved beside the same report, and never over the setup" with scen
     expect read_file("portrait.json") == portrait_json
     expect run_command("portrait.json --map missing/a.ppm --size 100")
       == refused(3, `"missing/a.ppm": no such file or folder`)
+    expect read_file_bytes("missing/a.ppm") is none
+  })
+}
+
+test "a setup with no lights and no points still gets a map" with scenarios {
+  dark = `{"plane": {"left": -2, "right": 2, "bottom": 0, "top": 2.5}, "lights": []}`
+  with_tool(() => {
+    write_file("dark.json", dark)
+    expect run_command("dark.json --map dark.ppm --size 100")
+      == CommandResult { exit_code: 0, stdout: "ISO 100, 1/125 s\n" }
+    expect read_file_bytes("dark.ppm") == light_map.draw(setup.parse(dark), Camera {}, 100).ppm()
   })
 }
 

@@ -143,3 +143,36 @@ test "a later point comes first only if it has over a thousandth more light" wit
       """,
   )
 }
+
+test "light that's too faint for an f-stop still has its lux, exposure value and ratios"
+    with scenarios {
+  glow = `{"name": "glow", "position": [0, 1.6, 0.1], "output": {"candela": 0.5},`
+    + `"shape": {"type": "softbox", "width": 0.02, "height": 0.02}}`
+  points = [
+    `{"name": "cheek", "position": [0, 1.6]}`,
+    `{"name": "turned", "position": [0, 1.6], "facing": {"pan": 360}}`,
+    `{"name": "far", "position": [1, 1.6]}`,
+  ]
+
+  expect_report(
+    setup_json([glow], points),
+    "",
+    """
+      ISO 100, 1/125 s
+
+      light  power  aimed at
+      glow   1/1    0.00, 1.60
+
+      #  point     lux    EV  f-stop    lit by
+      1  cheek   49.34   4.3  too dark  glow 100%
+      2  turned  49.34   4.3  too dark  glow 100%
+      3  far     <0.01  -9.0  too dark  glow 100%
+
+      brighter  dimmer  stops      ratio
+      cheek     turned    0.0      1.0:1
+      cheek     far      13.3  10064.2:1
+      turned    far      13.3  10064.2:1
+
+      """,
+  )
+}

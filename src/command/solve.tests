@@ -103,6 +103,48 @@ test "a tie leaves the first light lower, and a light that can't help stays put"
   )
 }
 
+test "with every light locked, --solve changes nothing and lists the misses" with scenarios {
+  lights: [Str] = [
+    softbox_json(
+      "key",
+      `"position": [-1, 1.6, 2], "aim": {"pan": 30}, "power": "1/2", "locked": true`,
+    ),
+    softbox_json(
+      "fill",
+      `"position": [1.2, 1.6, 2.5], "aim": {"pan": -25}, "power": "1/16+1/3", "locked": true`,
+    ),
+  ]
+
+  points = [
+    `{"name": "cheek", "position": [0, 1.6], "want": "f/5.6"}`,
+    `{"name": "wall", "position": [1.5, 1], "want": "f/11"}`,
+  ]
+
+  expect_report(
+    setup_json(lights, points),
+    "--solve",
+    """
+      ISO 100, 1/125 s
+
+      light  power     aimed at
+      key    1/2       0.15, 1.60
+      fill   1/16+1/3  0.03, 1.60
+
+      #  point    lux    EV  f-stop   lit by
+      1  cheek  23251  13.2  f/8+1/3  key 91%, fill 9%
+      2  wall    8707  11.8  f/4+2/3  key 74%, fill 26%
+
+      brighter  dimmer  stops  ratio
+      cheek     wall      1.4  2.7:1
+
+      point  want   gets     miss
+      cheek  f/5.6  f/8+1/3  1.3 stops over
+      wall   f/11   f/4+2/3  2.3 stops under
+
+      """,
+  )
+}
+
 test "a want takes a camera's label, and the report writes the standard one" with scenarios {
   expect_report(
     setup_json(
@@ -179,6 +221,24 @@ test "a setup that can't be solved gets no report and no map" with scenarios {
     write_file("setup.json", studio)
     expect run_command("setup.json --solve --map a.ppm --size 100") == refused(1, message)
     expect read_file_bytes("a.ppm") is none
+  })
+}
+
+test "--solve names a want that no light reaches, ahead of too many unlocked lights"
+    with scenarios {
+  boxes = List.filled_by(7, i => {
+    softbox_json("box {i + 1}", "\"position\": [{F64(i - 3) / 2.0}, 1.6, 3], \"power\": \"1/8\"")
+  })
+
+  points = [
+    `{"name": "cheek", "position": [0, 1.6], "want": "f/8"}`,
+    `{"name": "nape", "position": [0, 1.6, 1], "facing": {"pan": 180}, "want": "f/4"}`,
+  ]
+
+  with_tool(() => {
+    write_file("setup.json", setup_json([boxes.join(", ")], points))
+    expect run_command("setup.json --solve")
+      == refused(1, "--solve can't meet the want of nape, since no light reaches it")
   })
 }
 

@@ -1,7 +1,11 @@
 // The command with --target.
 import server/scenarios { run_command, write_file }
 import /src/main { expect_report, refused, with_tool }
-import /src/samples { face_json, portrait_json, setup_json, steady_lamp_json }
+import /src/samples { face_json, portrait_json, setup_json, softbox_json, steady_lamp_json }
+
+fn key_at_half_power() -> Text {
+  softbox_json("key", `"position": [-1, 1.6, 2], "aim": {"pan": 30}, "power": "1/2"`)
+}
 
 test "a target adds power settings to the report" with scenarios {
   with_tool(() => {
@@ -81,6 +85,59 @@ test "--target takes a camera's label, and the report writes the standard one" w
 
       light  power for f/5.6+2/3 at face
       lamp   1/4
+
+      """,
+  )
+}
+
+test "a target says how far over full power a light would have to go" with scenarios {
+  fill =
+    softbox_json("fill", `"position": [1.2, 1.6, 2.5], "aim": {"pan": -25}, "power": "1/16+1/3"`)
+  points = [`{"name": "cheek", "position": [0, 1.6]}`, `{"name": "wall", "position": [1.5, 1]}`]
+  expect_report(
+    setup_json([key_at_half_power(), fill], points),
+    "--target f/16",
+    """
+      ISO 100, 1/125 s
+
+      light  power     aimed at
+      key    1/2       0.15, 1.60
+      fill   1/16+1/3  0.03, 1.60
+
+      #  point    lux    EV  f-stop   lit by
+      1  cheek  23251  13.2  f/8+1/3  key 91%, fill 9%
+      2  wall    8707  11.8  f/4+2/3  key 74%, fill 26%
+
+      brighter  dimmer  stops  ratio
+      cheek     wall      1.4  2.7:1
+
+      light  power for f/16 at cheek
+      key    out of range: 0.7 stops over full power
+      fill   1/4
+
+      """,
+  )
+}
+
+test "a target says how far under its lowest power a light would have to go" with scenarios {
+  led = `{"name": "led", "position": [0, 1.6, 3], "output": {"candela": 3000}, "power": "1/128",`
+    + `"shape": {"type": "softbox", "width": 0.3, "height": 0.3}}`
+  expect_report(
+    setup_json([key_at_half_power(), led], [`{"name": "cheek", "position": [0, 1.6]}`]),
+    "--iso 400 --shutter 0.5 --target f/5.6",
+    """
+      ISO 400, 0.5 s
+
+      light  power  aimed at
+      key    1/2    0.15, 1.60
+      led    1/128  0.00, 1.60
+
+      #  point  lux   EV  f-stop  lit by
+      1  cheek  339  9.1  f/16    key 99%, led <1%
+
+      light  power for f/5.6 at cheek
+      key    1/16
+      led    out of range: 1.0 stops under 1/512
 
       """,
   )
