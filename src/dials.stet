@@ -19,11 +19,11 @@ pub spec fn are_in_order(low: Levels, high: Levels) -> Bool {
 pub fn needed_by(lights: [Light]) -> Int { lights.count(light => not light.locked) }
 
 // Returns the powers that the setup gives its unlocked lights.
-pub fn written(studio: Setup) -> Levels {
-  require needed_by(studio.lights) <= count
+pub fn written(setup: Setup) -> Levels {
+  require needed_by(setup.lights) <= count
 
   var levels = highest
-  for dial, light in studio.lights.filter(light => not light.locked) {
+  for dial, light in setup.lights.filter(light => not light.locked) {
     levels[dial] = light.power.level
   }
 
@@ -43,12 +43,12 @@ pub spec fn differ_only_in_unlocked_powers(before: Setup, after: Setup) -> Bool 
 }
 
 // Returns the setup with other powers for its unlocked lights.
-pub fn turned_to(levels: Levels, studio: Setup) -> Setup {
-  require needed_by(studio.lights) <= count
-  claim differ_only_in_unlocked_powers(studio, result)
+pub fn turned_to(levels: Levels, setup: Setup) -> Setup {
+  require needed_by(setup.lights) <= count
+  claim differ_only_in_unlocked_powers(setup, result)
 
   var lights = List<Light>(), dial = 0
-  for light in studio.lights {
+  for light in setup.lights {
     if light.locked {
       lights.push(light)
     } else {
@@ -57,5 +57,5 @@ pub fn turned_to(levels: Levels, studio: Setup) -> Setup {
     }
   }
 
-  Setup { ..studio, lights }
+  Setup { ..setup, lights }
 }

@@ -73,15 +73,15 @@ pub proof fn label_reads_back(thirds: Thirds, spelling: Spelling) {
   claim parse(label(thirds, spelling)) == thirds
 }
 
-// An f-stop that the user asks for.
-pub data Target { thirds: Thirds }
+// An f-stop that the user types, as a want or for --target.
+pub data FStop { thirds: Thirds }
 
-pub Target is Shown {
+pub FStop is Shown {
   fn text(self) -> Text { label(@thirds) }
 }
 
-pub Target is FromText {
+pub FStop is FromText {
   misfit = "must be a standard f-stop, such as f/8 or f/5.6+1/3"
 
-  fn read(text: Str) -> Target? { Target { thirds: try parse(text) } }
+  fn read(text: Str) -> FStop? { FStop { thirds: try parse(text) } }
 }

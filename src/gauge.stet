@@ -14,10 +14,10 @@ import ./setup { Setup }
 
 pub type Gauge { want: Thirds, parts: Parts, estimate: Estimate, lookup: Lookup }
 
-pub fn Gauge.new(meter: Meter, want: Thirds, studio: Setup, camera: Camera) -> Gauge {
-  require dials.needed_by(studio.lights) <= dials.count
+pub fn Gauge.new(meter: Meter, want: Thirds, setup: Setup, camera: Camera) -> Gauge {
+  require dials.needed_by(setup.lights) <= dials.count
 
-  parts = Parts(meter, studio, camera.shutter)
+  parts = Parts(meter, setup, camera.shutter)
   Gauge { want, estimate: Estimate(parts, camera), lookup: Lookup(parts, camera), parts }
 }
 

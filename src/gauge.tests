@@ -1,10 +1,10 @@
 import sim
 import ./lookup { unlit }
 import ./samples { face, shutter_speed, strobe }
-import ./setup { Light }
+import ./setup { Light, Point }
 
-fn reported(studio: Setup, levels: Levels, meter: Meter, camera: Camera) -> Int {
-  camera.thirds(dials.turned_to(levels, studio).lux_at(meter, camera.shutter)) else unlit
+fn reported(setup: Setup, levels: Levels, meter: Meter, camera: Camera) -> Int {
+  camera.thirds(dials.turned_to(levels, setup).lux_at(meter, camera.shutter)) else unlit
 }
 
 test "a gauge reads as the report would, at any powers and with any lights locked" (
@@ -13,23 +13,23 @@ test "a gauge reads as the report would, at any powers and with any lights locke
   iso: exposure.Iso,
   want: Thirds,
 ) {
-  var studio = face()
-  for i, edit light in studio.lights { light.locked = locks[i] }
-  studio.lights[1].output = :candela(5000.0)
+  var setup = face()
+  for i, edit light in setup.lights { light.locked = locks[i] }
+  setup.lights[1].output = :candela(5000.0)
   shutter = shutter_speed(each("1/125", "2"))
   camera = Camera { iso, shutter }
-  for point in studio.points {
-    gauge = Gauge(point.meter(), want, studio, camera)
-    expected = reported(studio, levels, point.meter(), camera)
+  for point in setup.points {
+    gauge = Gauge(point.meter(), want, setup, camera)
+    expected = reported(setup, levels, point.meter(), camera)
     expect gauge.excess(levels) == expected - want
     expect gauge.lookup.reading(gauge.parts, levels) == expected
   }
 }
 
 test "the estimate serves for ordinary light" {
-  studio = face()
-  gauge = Gauge(studio.points[0].meter(), 0, studio, Camera {})
-  expect gauge.estimate.reading(gauge.parts, dials.written(studio)) == 18
+  setup = face()
+  gauge = Gauge(setup.points[0].meter(), 0, setup, Camera {})
+  expect gauge.estimate.reading(gauge.parts, dials.written(setup)) == 18
 }
 
 test "a gauge reads as the report would for any lights at all" (
@@ -37,10 +37,10 @@ test "a gauge reads as the report would for any lights at all" (
   levels: Levels,
   facing: geometry.Aim,
 ) {
-  studio = Setup { ..face(), lights }
-  meter = setup.Point { name: "a", position: [0.0, 1.0, 0.5], facing }.meter()
-  expect Gauge(meter, 0, studio, Camera {}).excess(levels)
-    == reported(studio, levels, meter, Camera {})
+  setup = Setup { ..face(), lights }
+  meter = Point { name: "a", position: [0.0, 1.0, 0.5], facing }.meter()
+  expect Gauge(meter, 0, setup, Camera {}).excess(levels)
+    == reported(setup, levels, meter, Camera {})
 }
 
 fn lamp(candela: F64, locked: Bool) -> Light {
@@ -58,9 +58,9 @@ test "a gauge reads as the report would on each side of a third's edge, where ro
   for step in -100..=100 {
     nudged = 0.4 * candela * (1.0 + F64(step) * 2e-16)
     lights = [(0.1 * candela, false), (nudged, true), (0.2 * candela, false), (0.3 * candela, true)]
-    studio = Setup { ..base, lights: lights.map(((output, locked)) => lamp(output, locked)) }
-    expected = reported(studio, dials.highest, meter, Camera {})
-    expect Gauge(meter, 0, studio, Camera {}).excess(dials.highest) == expected
+    setup = Setup { ..base, lights: lights.map(((output, locked)) => lamp(output, locked)) }
+    expected = reported(setup, dials.highest, meter, Camera {})
+    expect Gauge(meter, 0, setup, Camera {}).excess(dials.highest) == expected
     seen.add(expected)
   }
 
@@ -84,27 +84,27 @@ test "a gauge reads as the report would wherever the locked lights come, however
   set_time_limit(120s)
   base = face()
   meter = base.points[2].meter()
-  var studio = Setup { ..base, lights: [] }
+  var setup = Setup { ..base, lights: [] }
   for dial, group in locked {
-    for faint in group { studio.lights.push(faint.lamp(true)) }
-    if dial < dials.count { studio.lights.push(unlocked[dial].lamp(false)) }
+    for faint in group { setup.lights.push(faint.lamp(true)) }
+    if dial < dials.count { setup.lights.push(unlocked[dial].lamp(false)) }
   }
 
-  gauge = Gauge(meter, 0, studio, Camera {})
-  expect gauge.lookup.reading(gauge.parts, levels) == reported(studio, levels, meter, Camera {})
+  gauge = Gauge(meter, 0, setup, Camera {})
+  expect gauge.lookup.reading(gauge.parts, levels) == reported(setup, levels, meter, Camera {})
 
   // One more light is set to the very last float that reads f/8, and then to the first that
   // doesn't.
-  at = Sim.below(studio.lights.size + 1)
-  studio.lights.insert(at, lamp(0.0, true))
+  at = Sim.below(setup.lights.size + 1)
+  setup.lights.insert(at, lamp(0.0, true))
   first_over = Int((1e5).bits()).partition_point(bits => {
-    studio.lights[at] = lamp(F64.from_bits(u64(bits)), true)
-    reported(studio, levels, meter, Camera {}) <= 18
+    setup.lights[at] = lamp(F64.from_bits(u64(bits)), true)
+    reported(setup, levels, meter, Camera {}) <= 18
   })
 
   for over in 0..=1 {
-    studio.lights[at] = lamp(F64.from_bits(u64(first_over - 1 + over)), true)
-    expect Gauge(meter, 18, studio, Camera {}).excess(levels) == over
+    setup.lights[at] = lamp(F64.from_bits(u64(first_over - 1 + over)), true)
+    expect Gauge(meter, 18, setup, Camera {}).excess(levels) == over
   }
 }
 
@@ -115,8 +115,8 @@ fn Faint.lamp(self, locked: Bool) -> Light {
 // The search relies on this.
 test "turning a dial up never lowers a reading" (lights: [Light; 6], levels: Levels, dial: Dial) {
   base = face()
-  for studio in [base, Setup { ..base, lights }] {
-    gauge = Gauge(base.points[2].meter(), 0, studio, Camera {})
+  for setup in [base, Setup { ..base, lights }] {
+    gauge = Gauge(base.points[2].meter(), 0, setup, Camera {})
     var turned = levels, readings = List<Int>()
     for level in power.lowest..=power.highest {
       turned[dial] = level
@@ -141,8 +141,8 @@ test "light of any magnitude reads as in the report, with the most extreme camer
   shutter = shutter_speed(each("1e-6", "1e6"))
   camera = Camera { iso: each(1, 10_000_000), shutter }
   for exponent in -323..=9 {
-    studio = Setup { ..base, lights: [lamp((10.0).pow(F64(exponent)), true)] }
-    expect Gauge(meter, 0, studio, camera).excess(dials.highest)
-      == reported(studio, dials.highest, meter, camera)
+    setup = Setup { ..base, lights: [lamp((10.0).pow(F64(exponent)), true)] }
+    expect Gauge(meter, 0, setup, camera).excess(dials.highest)
+      == reported(setup, dials.highest, meter, camera)
   }
 }

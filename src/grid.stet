@@ -21,19 +21,19 @@ pub type Grid {
   readings: List<i16?>,  // Row by row. The logarithm of any float fits, even in thirds.
 }
 
-pub fn Grid.of(studio: Setup, resolution: Resolution, camera: Camera) -> Grid {
-  claim identical(result.plane, studio.plane)
+pub fn Grid.of(setup: Setup, resolution: Resolution, camera: Camera) -> Grid {
+  claim identical(result.plane, setup.plane)
 
   // Each cell has the f-stop that the setup gives at its middle.
   claim every row in 0..result.rows {
     every column in 0..result.columns {
-      if studio.lux_at(Meter.flat(result.spot(column, row)), camera.shutter) returns lux {
+      if setup.lux_at(Meter.flat(result.spot(column, row)), camera.shutter) returns lux {
         result.thirds(column, row) == camera.thirds(lux)
       }
     }
   }
 
-  Grid(studio.plane, resolution, studio.sources(camera.shutter), camera)
+  Grid(setup.plane, resolution, setup.sources(camera.shutter), camera)
 }
 
 pub fn Grid.new(plane: Plane, resolution: Resolution, sources: [Source], camera: Camera) -> Grid {

@@ -5,15 +5,16 @@ import ./illuminance
 import ./pixels { channels, pixels_of, places_of, text_at }
 import ./report
 import ./samples { lamp, portrait, shutter_speed, strobe }
+import ./setup { Light }
 
 test "each pixel has the color of the f-stop at its place, or is on a contour" {
-  studio = Setup { ..portrait(), points: [] }
+  setup = Setup { ..portrait(), points: [] }
   camera = Camera { iso: 200 }
-  sources = studio.sources(camera.shutter)
-  (dimmest, brightest) = Grid(studio.plane, 150, sources, camera).extremes() else panic("it's lit")
+  sources = setup.sources(camera.shutter)
+  (dimmest, brightest) = Grid(setup.plane, 150, sources, camera).extremes() else panic("it's lit")
   scale = Scale.covering(dimmest, brightest, [])
   frame = frame_for(portrait().plane, 150)
-  picture = draw(studio, camera, 150)
+  picture = draw(setup, camera, 150)
 
   // The plane is 3 by 2.2 meters, so a cell is 2 cm.
   var on_contours = 0
@@ -52,15 +53,15 @@ test "a marked point gets a white cross at its place" {
 }
 
 test "the rulers' ticks are at their distances" {
-  studio = portrait()
-  picture = draw(studio, Camera {}, 150)
-  frame = frame_for(studio.plane, 150)
+  setup = portrait()
+  picture = draw(setup, Camera {}, 150)
+  frame = frame_for(setup.plane, 150)
   expect picture.pixel(frame.left + each(25, 75, 125), frame.top + 111) == channels(ink)
   expect frame.up.map(tick => tick.label) == ["1m", "2m"]
   expect picture.pixel(frame.left - 2, frame.top + 70) == channels(ink)
 }
 
-test "any setup can be drawn" (plane: Plane, lights: [setup.Light; 2], iso: exposure.Iso) {
+test "any setup can be drawn" (plane: Plane, lights: [Light; 2], iso: exposure.Iso) {
   corner = Point { name: "corner", position: [plane.right, plane.bottom] }
   picture = draw(Setup { plane, lights, points: [corner] }, Camera { iso }, 100)
   expect max(picture.width, picture.height) > 100
@@ -85,21 +86,21 @@ fn key_in(picture: Picture, frame: Frame) -> Map<List<u8>, Text> {
 // The example, with each light in three places and one of them edge-on, so that some of the plane
 // has no light and some is off the scale.
 fn crowded() -> Setup {
-  var studio = Setup { ..portrait(), points: [] }
-  studio.lights = studio.lights.flat_map(light => [0.0, 0.2, 0.4].map(shift => setup.Light {
+  var setup = Setup { ..portrait(), points: [] }
+  setup.lights = setup.lights.flat_map(light => [0.0, 0.2, 0.4].map(shift => Light {
     ..light,
     position: [light.position[0] / 2.0 + shift, light.position[1], light.position[2]],
     aim: geometry.Aim { pan: 90.0 },
   }))
 
-  studio
+  setup
 }
 
 test "each cell's color, looked up in the legend, is the f-stop that the report gives there" {
-  studio = each(Setup { ..portrait(), points: [] }, crowded())
+  setup = each(Setup { ..portrait(), points: [] }, crowded())
   camera = Camera { iso: each(1, 400, 1_000_000) }
-  picture = draw(studio, camera, 100)
-  frame = frame_for(studio.plane, 100)
+  picture = draw(setup, camera, 100)
+  frame = frame_for(setup.plane, 100)
   key = key_in(picture, frame)
   stops = key.values().filter_map(meaning => f_stop.parse(meaning))
   (lowest, highest) =
@@ -116,7 +117,7 @@ test "each cell's color, looked up in the legend, is the f-stop that the report 
         -1.485 + 0.03 * F64(x),
         2.4 - 2.2 * (F64(y) + 0.5) / 73.0,
       ]
-      marked = Setup { ..studio, points: [Point { name: "here", position }] }
+      marked = Setup { ..setup, points: [Point { name: "here", position }] }
       thirds = camera.thirds(marked.lux_at(marked.points[0].meter(), camera.shutter))
       match meaning {
         "none" => expect thirds is none
@@ -134,7 +135,7 @@ test "each cell's color, looked up in the legend, is the f-stop that the report 
 // cost 11.3.
 test "the legend runs down to a marked point that's past the usual 8 stops" {
   (x, dimmest) = each((3.0, "f/2.8"), (7.0, "f/0.7"))
-  studio = Setup {
+  setup = Setup {
     ..lamp(),
     plane: Plane { left: -0.05, right: 9.95, bottom: -0.05, top: 4.95 },
     points: [
@@ -143,9 +144,8 @@ test "the legend runs down to a marked point that's past the usual 8 stops" {
     ],
   }
 
-  picture = draw(studio, Camera { iso: 10_000 }, 100)
-  labels =
-    key_in(picture, frame_for(studio.plane, 100)).values().filter(label => not label.has('+'))
+  picture = draw(setup, Camera { iso: 10_000 }, 100)
+  labels = key_in(picture, frame_for(setup.plane, 100)).values().filter(label => not label.has('+'))
   expect labels[0] == "f/32"
   expect labels.last_items(3) == [dimmest, "less", "none"]
 }
@@ -154,18 +154,18 @@ test "the title names the camera, and fits over a narrow plane" {
   shutter = shutter_speed("1/30")
   narrow = Plane { left: 0.0, right: 0.01, bottom: -1.0, top: 1.0 }
   (resolution, dot) = each((100, 1), (501, 2))
-  studio = Setup { ..lamp(), plane: narrow, points: [] }
-  picture = draw(studio, Camera { iso: 3200, shutter }, resolution)
+  setup = Setup { ..lamp(), plane: narrow, points: [] }
+  picture = draw(setup, Camera { iso: 3200, shutter }, resolution)
   expect text_at(picture, frame_for(narrow, resolution).left, 8 * dot, Font { dot }, ink)
     == "IS0 3200, 1/30 s"
 }
 
 test "each marked point has its number in the report over it" {
   places: [[geometry.Coordinate; 2]] = [[0.51, 1.99], [-0.99, 0.99], [0.01, 0.49]]
-  studio = Setup { ..portrait(), points: places.map(position => Point { name: "a", position }) }
+  setup = Setup { ..portrait(), points: places.map(position => Point { name: "a", position }) }
 
-  picture = draw(studio, Camera {}, 150)
-  frame = frame_for(studio.plane, 150)
+  picture = draw(setup, Camera {}, 150)
+  frame = frame_for(setup.plane, 150)
   for (number, x, y) in [("1", 100, 20), ("2", 25, 70), ("3", 75, 95)] {
     expect text_at(picture, frame.left + x - 2, frame.top + y - 14, frame.font, shading.white)
       == number
@@ -173,9 +173,9 @@ test "each marked point has its number in the report over it" {
 }
 
 test "each tick has its own distance beside it" {
-  studio = portrait()
-  picture = draw(studio, Camera {}, 150)
-  Frame { left, top, font, .. } = frame_for(studio.plane, 150)
+  setup = portrait()
+  picture = draw(setup, Camera {}, 150)
+  Frame { left, top, font, .. } = frame_for(setup.plane, 150)
   for (label, x) in [("-1m", 17), ("0m", 70), ("1m", 120)] {
     expect text_at(picture, left + x, top + 116, font, ink).words().first() == label
   }
@@ -204,9 +204,9 @@ fn marked_at(places: [[geometry.Coordinate; 2]]) -> Setup {
 }
 
 test "a forehead, a nose and a chin each have a cross and a number" {
-  studio = marked_at([[0.001, 1.701], [0.001, 1.621], [0.001, 1.541]])
-  picture = draw(studio, Camera {}, 800)
-  Frame { left, top, font, .. } = frame_for(studio.plane, 800)
+  setup = marked_at([[0.001, 1.701], [0.001, 1.621], [0.001, 1.541]])
+  picture = draw(setup, Camera {}, 800)
+  Frame { left, top, font, .. } = frame_for(setup.plane, 800)
   for (number, y) in [("1", 186), ("2", 207), ("3", 229)] {
     expect (number, places_of(picture, number, font, shading.white).size) == (number, 1)
     for x in 393..=407 { expect picture.pixel(left + x, top + y) == [255, 255, 255] }
@@ -219,9 +219,9 @@ test "two points side by side don't share one number, or read as 12" {
 }
 
 test "a point on the top edge leaves the title alone" {
-  studio = marked_at([[-0.7, 2.4]])
-  picture = draw(studio, Camera {}, 100)
-  Frame { left, font, .. } = frame_for(studio.plane, 100)
+  setup = marked_at([[-0.7, 2.4]])
+  picture = draw(setup, Camera {}, 100)
+  Frame { left, font, .. } = frame_for(setup.plane, 100)
   expect text_at(picture, left, 8, font, ink) == "IS0 100, 1/125 s"
   expect places_of(picture, "1", font, shading.white).size == 1
 }
@@ -231,18 +231,18 @@ fn Pixel.distance(self, other: Pixel) -> F64 {
 }
 
 // Checks all that a reader needs of a map's marked points, wherever their numbers are put.
-fn expect_readable_points(studio: Setup, resolution: Resolution) {
-  picture = draw(studio, Camera {}, resolution)
-  Frame { left, top, font, .. } = frame_for(studio.plane, resolution)
-  grid = Grid(studio.plane, resolution, [], Camera {})
-  crosses = studio.points.map(point => {
+fn expect_readable_points(setup: Setup, resolution: Resolution) {
+  picture = draw(setup, Camera {}, resolution)
+  Frame { left, top, font, .. } = frame_for(setup.plane, resolution)
+  grid = Grid(setup.plane, resolution, [], Camera {})
+  crosses = setup.points.map(point => {
     Pixel { x: left + grid.column_at(point.position[0]), y: top + grid.row_at(point.position[1]) }
   })
 
   // The title, the rulers and the legend are as they'd be with no points. Only a cross, which has
   // to be where it is, may cover some of a tick.
   inked = pixels_of(picture, ink)
-  for (x, y) in pixels_of(draw(Setup { ..studio, points: [] }, Camera {}, resolution), ink) {
+  for (x, y) in pixels_of(draw(Setup { ..setup, points: [] }, Camera {}, resolution), ink) {
     expect inked.has((x, y))
       or crosses.any(cross => max((x - cross.x).abs(), (y - cross.y).abs()) <= 4 * font.dot)
   }
@@ -332,8 +332,8 @@ fn lit_from_the_corner(plane: Plane) -> Setup {
 }
 
 test "the legend of a low, wide plane leaves the ruler's last label alone" {
-  studio = lit_from_the_corner(Plane { left: -1.035, right: -1.005, bottom: 1.6, top: 1.603 })
-  expect places_of(draw(studio, Camera {}, 800), "-1.005m", Font { dot: 2 }, ink).size == 1
+  setup = lit_from_the_corner(Plane { left: -1.035, right: -1.005, bottom: 1.6, top: 1.603 })
+  expect places_of(draw(setup, Camera {}, 800), "-1.005m", Font { dot: 2 }, ink).size == 1
 }
 
 // The edge of a strip, in millimeters. A round one has a tick, and a far one has a long label.

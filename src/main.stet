@@ -3,7 +3,7 @@ import cli
 import io
 import system
 import ./exposure { Camera, Iso, Shutter }
-import ./f_stop { Spelling, Target }
+import ./f_stop { Spelling, FStop }
 import ./grid { Resolution }
 import ./light_map
 import ./report
@@ -16,7 +16,7 @@ data Options {
   setup: cli.File,
   iso: Iso = 100,  // the camera's ISO
   shutter: Shutter = exposure.usual_shutter,  // the shutter speed, in seconds
-  target: Target?,  // also print the power settings that give this f-stop at the first point
+  target: FStop?,  // also print the power settings that give this f-stop at the first point
   solve: Bool,  // find the powers that best meet the points' wants, and use those
   camera_labels: Bool,  // write f-stops as a camera does: f/6.3 for f/5.6+1/3
   map: cli.File?,  // save a false-color map of the plane, as a PPM
@@ -98,17 +98,17 @@ fn run(options: Options) {
   bytes = io.read(options.setup.path()) catch e { fail Failure.read_failed("{e}") }
   written = setup.parse(bytes) catch e { fail Failure.bad_setup("{options.setup.text()}: {e}") }
   camera = Camera { iso: options.iso, shutter: options.shutter }
-  studio = if options.solve {
+  setup = if options.solve {
     solve.solved(written, camera) catch e { fail Failure.bad_setup(e.message()) }
   } else {
     written
   }
 
   spelling: Spelling = if options.camera_labels { :camera } else { :standard }
-  var text = report.text(studio, camera, spelling)
-  if options.solve { text.add("\n{solve.misses_table(studio, camera, spelling)}") }
+  var text = report.text(setup, camera, spelling)
+  if options.solve { text.add("\n{solve.misses_table(setup, camera, spelling)}") }
   if options.target is some(wanted) {
-    advice = target.advice(wanted, studio, camera, spelling) catch e {
+    advice = target.advice(wanted, setup, camera, spelling) catch e {
       fail Failure.bad_setup(e.message)
     }
 
@@ -125,7 +125,7 @@ fn run(options: Options) {
     }
 
     // Drawing can take seconds, so the file is looked at afterward, just before it's replaced.
-    ppm = light_map.draw(studio, camera, options.size).ppm()
+    ppm = light_map.draw(setup, camera, options.size).ppm()
     is_allowed = may_replace(file.path()) catch e {
       fail Failure.read_failed("--map won't replace a file that it can't read: {e}")
     }

@@ -9,9 +9,9 @@ pub fn with_tool(scene: fn()) {
 }
 
 // Runs the command on a setup, and expects it to print just this report.
-pub fn expect_report(studio: Str, options: Str, report: Str) {
+pub fn expect_report(json: Str, options: Str, report: Str) {
   with_tool(() => {
-    write_file("setup.json", studio)
+    write_file("setup.json", json)
     expect run_command("setup.json {options}".trim())
       == CommandResult { exit_code: 0, stdout: report }
   })

@@ -13,12 +13,12 @@ pub type Parts {
   pub readonly locked_last: List<Lux>,  // Those that no unlocked light follows.
 }
 
-pub fn Parts.new(meter: Meter, studio: Setup, shutter: Shutter) -> Parts {
-  require dials.needed_by(studio.lights) <= dials.count
+pub fn Parts.new(meter: Meter, setup: Setup, shutter: Shutter) -> Parts {
+  require dials.needed_by(setup.lights) <= dials.count
 
   var by_dial: [[Lux; power.level_count]; dials.count] = [[0.0; power.level_count]; dials.count]
   var locked_before = List.filled(dials.count, List<Lux>()), locked = List<Lux>(), dial = 0
-  for light in studio.lights {
+  for light in setup.lights {
     if light.locked {
       locked.push(light.source(shutter).lux_at(meter))
     } else {

@@ -2,7 +2,7 @@ import ./f_stop
 import ./geometry { Aim }
 import ./power { Level, Power }
 import ./samples { portrait, shutter_speed, strobe }
-import ./setup { Light, Plane, Point }
+import ./setup { Light, Output, Plane, Point }
 
 // A small steady light, one meter from the plane unless it's told otherwise.
 fn lamp(name: Str, candela: F64, z: F64 = 1.0, pan: F64 = 0.0) -> Light {
@@ -10,7 +10,7 @@ fn lamp(name: Str, candela: F64, z: F64 = 1.0, pan: F64 = 0.0) -> Light {
 }
 
 // Marks the points "a", "b" and so on along the x axis.
-fn studio(lights: [Light], xs: [F64]) -> Setup {
+fn along_x_axis(lights: [Light], xs: [F64]) -> Setup {
   Setup {
     plane: Plane { left: -5.0, right: 5.0, bottom: -5.0, top: 5.0 },
     lights,
@@ -20,7 +20,7 @@ fn studio(lights: [Light], xs: [F64]) -> Setup {
 
 test "each point is metered, and each light's part is shown" {
   lights = [lamp("key", 7500.0), lamp("fill", 10_000.0, z: 2.0), lamp("rim", 9000.0, z: -1.0)]
-  expect text(studio(lights, [0.0]), Camera {}) == """
+  expect text(along_x_axis(lights, [0.0]), Camera {}) == """
     ISO 100, 1/125 s
 
     light  power  aimed at
@@ -58,7 +58,7 @@ test "the example has the report that README.md shows" {
 }
 
 test "a point with no light has no exposure value" {
-  expect text(studio([lamp("key", 1000.0, pan: 90.0)], [-1.0]), Camera {}) == """
+  expect text(along_x_axis([lamp("key", 1000.0, pan: 90.0)], [-1.0]), Camera {}) == """
     ISO 100, 1/125 s
 
     light  power  aimed at
@@ -72,7 +72,7 @@ test "a point with no light has no exposure value" {
 
 // At 45 degrees, the distance costs one stop and the two cosines cost another.
 test "every pair of points has a ratio, with the brighter one first" {
-  expect text(studio([lamp("key", 1000.0)], [1.0, 0.0, -1.0]), Camera {}).ends_with("""
+  expect text(along_x_axis([lamp("key", 1000.0)], [1.0, 0.0, -1.0]), Camera {}).ends_with("""
 
     brighter  dimmer  stops  ratio
     b         a         2.0  4.0:1
@@ -84,29 +84,30 @@ test "every pair of points has a ratio, with the brighter one first" {
 
 test "points swap places for a slight difference, but not for a rounding error" {
   lights = [lamp("key", 1000.0)]
-  expect text(studio(lights, [0.03, 0.0]), Camera {})
+  expect text(along_x_axis(lights, [0.03, 0.0]), Camera {})
     .ends_with("\nb         a         0.0  1.0:1\n")
-  expect text(studio(lights, [1.0 + 1e-12, 1.0]), Camera {})
+  expect text(along_x_axis(lights, [1.0 + 1e-12, 1.0]), Camera {})
     .ends_with("\na         b         0.0  1.0:1\n")
 }
 
 test "there's no ratio to a point with no light" {
-  expect text(studio([lamp("key", 1000.0, pan: 90.0)], [-1.0, 1.0]), Camera {})
+  expect text(along_x_axis([lamp("key", 1000.0, pan: 90.0)], [-1.0, 1.0]), Camera {})
     .ends_with("b         a           -      -\n")
 }
 
 test "a ratio that's too large for a float is given in stops alone" {
   lights = [lamp("key", 1000.0, pan: 90.0), lamp("glow", 1e-310)]
-  expect text(studio(lights, [1.0, -1.0]), Camera {}).ends_with("a         b       1039.8      -\n")
+  expect text(along_x_axis(lights, [1.0, -1.0]), Camera {})
+    .ends_with("a         b       1039.8      -\n")
 }
 
 test "any lights can be reported" (lights: List<Light>, iso: exposure.Iso) {
   named = lights.map(light => Light { ..light, name: "lamp" })  // A light may be called NaN.
-  report = text(studio(named, [0.0, -5.0, 0.001]), Camera { iso })
+  report = text(along_x_axis(named, [0.0, -5.0, 0.001]), Camera { iso })
   expect not report.contains("NaN") and not report.contains("Infinity")
 }
 
-expect text(studio([], []), Camera { iso: 400 }) == "ISO 400, 1/125 s\n"
+expect text(along_x_axis([], []), Camera { iso: 400 }) == "ISO 400, 1/125 s\n"
 
 expect aimed_at(lamp("key", 1.0, z: 2.0, pan: -45.0).source(exposure.usual_shutter))
   == "-2.00, 0.00"
@@ -123,7 +124,7 @@ type Meters = Int where -3 <= it <= 3
 type Steps = Int where -9 <= it <= 9
 
 fn Bulb.light(self) -> Light {
-  output: setup.Output = if @is_flash { :guide_number(20.0) } else { :candela(50_000.0) }
+  output: Output = if @is_flash { :guide_number(20.0) } else { :candela(50_000.0) }
   Light {
     ..strobe([F64(@x), F64(@y), F64(@z)], output),
     aim: Aim { pan: 20.0 * F64(@pan), tilt: 20.0 * F64(@tilt) },
@@ -167,7 +168,7 @@ test "the report agrees with a plain sum of point lights" (
   (spelling, seconds) = if is_slow { ("2", 2.0) } else { ("1/200", 0.005) }
   camera = Camera { iso, shutter: shutter_speed(spelling) }
   xs = [0.3, -2.0, 1.1, 2.6]
-  report = text(studio(all.map(bulb => bulb.light()), xs), camera)
+  report = text(along_x_axis(all.map(bulb => bulb.light()), xs), camera)
   luxes = xs.map(x => all.sum(bulb => bulb.lux(x, seconds)))
 
   points = cells(report, 1)
@@ -208,7 +209,7 @@ test "a point and its mirror image keep their order, under a mirrored pair of li
   steps: [Steps; 4],
   diameter: Diameter,
 ) {
-  var pair = studio([], [])
+  var pair = along_x_axis([], [])
   for (name, side) in [("a", 1.0), ("b", -1.0)] {
     (x, y, z) = (side * meters(place[0]), meters(place[1]), meters(place[2].abs()))
     pair.lights.push(Light {
@@ -236,6 +237,6 @@ test "two points swap places just if the later has over a thousandth more light,
   for ratio in [0.0, 0.5, 0.999, 1.0, 1.000001, 1.000999, 1.001001, 2.0] {
     // Back to back, these each reach one point.
     lights = [lamp("key", candela, pan: -90.0), lamp("fill", candela * ratio, pan: 90.0)]
-    expect order_of(studio(lights, [-1.0, 1.0])) == if ratio > 1.001 { "ba" } else { "ab" }
+    expect order_of(along_x_axis(lights, [-1.0, 1.0])) == if ratio > 1.001 { "ba" } else { "ab" }
   }
 }

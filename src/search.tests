@@ -24,9 +24,9 @@ fn Wish.meter(self) -> geometry.Meter {
 }
 
 fn found(lights: [Light], wishes: [Wish]) -> Levels {
-  studio = Setup { plane: Plane { left: -1.0, right: 1.0, bottom: -1.0, top: 1.0 }, lights }
-  gauges = wishes.map(wish => Gauge(wish.meter(), wish.want, studio, Camera {}))
-  best_levels(gauges, dials.written(studio))
+  setup = Setup { plane: Plane { left: -1.0, right: 1.0, bottom: -1.0, top: 1.0 }, lights }
+  gauges = wishes.map(wish => Gauge(wish.meter(), wish.want, setup, Camera {}))
+  best_levels(gauges, dials.written(setup))
 }
 
 // A slow model of the search, which uses no gauge. It scores every setting by each miss in turn and

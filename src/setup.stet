@@ -3,7 +3,7 @@ import json { Json }
 import vectors { vec2, vec3 }
 import ./checked_math
 import ./exposure { Shutter }
-import ./f_stop { Target }
+import ./f_stop { FStop }
 import ./geometry { Aim, Coordinate, Meter, Shape, Spot, Vec2 }
 import ./illuminance { Lux, Source }
 import ./power { Power }
@@ -37,7 +37,7 @@ pub data Point {
   name: Name,
   position: Position,
   facing: Aim = Aim {},
-  want: Target? = none,  // What --solve should make it read.
+  want: FStop? = none,  // What --solve should make it read.
 }
 
 // Returns where on the plane the point is, as the camera sees it.

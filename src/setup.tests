@@ -91,9 +91,9 @@ test "a point lies flat on the plane unless it says otherwise" {
 
 test "a point may have a want, and a light may be locked" {
   wanting = portrait_json.replace("2.0]", `2.0], "want": "f/5.6+1/3"`)
-  studio = parse(wanting.replace(`"1/8"`, `"1/8", "locked": true`))
-  expect studio.points.map(point => point.want?.thirds) == [none, none, 16]
-  expect studio.lights.map(light => light.locked) == [true, false, false]
+  setup = parse(wanting.replace(`"1/8"`, `"1/8", "locked": true`))
+  expect setup.points.map(point => point.want?.thirds) == [none, none, 16]
+  expect setup.lights.map(light => light.locked) == [true, false, false]
 
   expect parse(wanting.replace("f/5.6+1/3", "f/6.3")) == parse(wanting)
   expect refusal("2.0]", `2.0], "want": "f/6.7"`)
@@ -111,11 +111,11 @@ test "a light shines by its output and its power" {
 
 // The proofs allow a setup that gives no light at all, which this doesn't.
 test "each light that's added to the example brightens its first point" {
-  studio = parse(portrait_json)
+  setup = parse(portrait_json)
   count = each(0..3)
-  spot = studio.points[0].meter()
-  fewer = Setup { ..studio, lights: studio.lights[..count] }
-  more = Setup { ..studio, lights: studio.lights[..count + 1] }
+  spot = setup.points[0].meter()
+  fewer = Setup { ..setup, lights: setup.lights[..count] }
+  more = Setup { ..setup, lights: setup.lights[..count + 1] }
   expect fewer.lux_at(spot, exposure.usual_shutter) < more.lux_at(spot, exposure.usual_shutter)
 }
 

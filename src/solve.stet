@@ -21,40 +21,40 @@ pub fn Unsolvable.message(self) -> Text {
 }
 
 // Returns the setup with the found powers written into it.
-pub fn solved(studio: Setup, camera: Camera) -> Setup {
-  claim if succeeds { dials.differ_only_in_unlocked_powers(studio, result) }
+pub fn solved(setup: Setup, camera: Camera) -> Setup {
+  claim if succeeds { dials.differ_only_in_unlocked_powers(setup, result) }
 
-  check_wants(studio, camera)
-  unlocked = dials.needed_by(studio.lights)
+  check_wants(setup, camera)
+  unlocked = dials.needed_by(setup.lights)
   if unlocked > dials.count { fail Unsolvable.too_many_unlocked(unlocked) }
 
-  dials.turned_to(search.best_levels(gauges_for(studio, camera), dials.written(studio)), studio)
+  dials.turned_to(search.best_levels(gauges_for(setup, camera), dials.written(setup)), setup)
 }
 
-fn check_wants(studio: Setup, camera: Camera) {
-  wanted = studio.points.filter(point => point.want is not none)
+fn check_wants(setup: Setup, camera: Camera) {
+  wanted = setup.points.filter(point => point.want is not none)
   if wanted.is_empty() { fail Unsolvable.no_want }
 
   // The faintest light can round to nothing at a low power, and yet reach a point at a higher one.
-  brightest = studio.lights.map(light => {
+  brightest = setup.lights.map(light => {
     if light.locked { light } else { Light { ..light, power: power.full } }
   })
 
-  sources = Setup { ..studio, lights: brightest }.sources(camera.shutter)
+  sources = Setup { ..setup, lights: brightest }.sources(camera.shutter)
   for point in wanted {
     if illuminance.total(sources, point.meter()) == 0.0 { fail Unsolvable.no_light(point.name) }
   }
 }
 
-fn gauges_for(studio: Setup, camera: Camera) -> List<Gauge> {
-  studio.points.filter_map(point => Gauge(point.meter(), (try point.want).thirds, studio, camera))
+fn gauges_for(setup: Setup, camera: Camera) -> List<Gauge> {
+  setup.points.filter_map(point => Gauge(point.meter(), (try point.want).thirds, setup, camera))
 }
 
 // Compares each wanted point's reading with its want.
-pub fn misses_table(studio: Setup, camera: Camera, spelling: Spelling = :standard) -> Text {
-  sources = studio.sources(camera.shutter)
+pub fn misses_table(setup: Setup, camera: Camera, spelling: Spelling = :standard) -> Text {
+  sources = setup.sources(camera.shutter)
   var rows: List<List<Text>> = [["point", "want", "gets", "miss"]]
-  for point in studio.points {
+  for point in setup.points {
     want = point.want else continue
     lux = illuminance.total(sources, point.meter())
     miss = camera.thirds(lux).map(thirds => miss_text(thirds - want.thirds)) else "-"

@@ -1,4 +1,4 @@
-import ./f_stop { Target, Thirds }
+import ./f_stop { FStop, Thirds }
 import ./power { Level, Power }
 import ./samples { face, lamp_json_wanting }
 
@@ -21,34 +21,34 @@ test "a light that rounds to nothing at its written power still reaches the poin
 }
 
 test "a wanted point with no light has no number for its miss" {
-  var studio = face()
-  studio.points[0].want = Target { thirds: 0 }
-  studio.lights = []
-  expect misses_table(studio, Camera {}).lines()[1] == "lit cheek     f/1      no light  -"
+  var setup = face()
+  setup.points[0].want = FStop { thirds: 0 }
+  setup.lights = []
+  expect misses_table(setup, Camera {}).lines()[1] == "lit cheek     f/1      no light  -"
 }
 
 test "there has to be a want, and light at each wanted point" {
-  var studio = face()
-  studio.lights = studio.lights[..1]
-  expect solved(studio, Camera {}) fails :no_light("shadow cheek")
-  studio.points[1].want = none
-  expect solved(studio, Camera {}) succeeds
-  studio.lights = []
-  expect solved(studio, Camera {}) fails :no_light("lit cheek")
-  for edit point in studio.points { point.want = none }
-  expect solved(studio, Camera {}) fails :no_want
+  var setup = face()
+  setup.lights = setup.lights[..1]
+  expect solved(setup, Camera {}) fails :no_light("shadow cheek")
+  setup.points[1].want = none
+  expect solved(setup, Camera {}) succeeds
+  setup.lights = []
+  expect solved(setup, Camera {}) fails :no_light("lit cheek")
+  for edit point in setup.points { point.want = none }
+  expect solved(setup, Camera {}) fails :no_want
 }
 
 test "six lights may be unlocked, and any number locked" {
-  var studio = face()
-  studio.points = studio.points[..1]
-  key = studio.lights[0]
-  studio.lights = List.filled(7, key)
-  expect solved(studio, Camera {}) fails :too_many_unlocked(7)
-  studio.lights = List.filled(9, Light { ..key, locked: true }) + List.filled(6, key)
-  expect solved(studio, Camera {}) succeeds
-  studio.lights = List.filled(9, Light { ..key, locked: true })
-  expect solved(studio, Camera {}) == studio
+  var setup = face()
+  setup.points = setup.points[..1]
+  key = setup.lights[0]
+  setup.lights = List.filled(7, key)
+  expect solved(setup, Camera {}) fails :too_many_unlocked(7)
+  setup.lights = List.filled(9, Light { ..key, locked: true }) + List.filled(6, key)
+  expect solved(setup, Camera {}) succeeds
+  setup.lights = List.filled(9, Light { ..key, locked: true })
+  expect solved(setup, Camera {}) == setup
 }
 
 test "only unlocked powers change, and solving again changes nothing" (
@@ -56,18 +56,18 @@ test "only unlocked powers change, and solving again changes nothing" (
   wants: [Thirds; 4],
   iso: exposure.Iso,
 ) {
-  var studio = face()
+  var setup = face()
   for i, (level, locked) in lights {
-    studio.lights[i].power = Power { level }
-    studio.lights[i].locked = locked
-    studio.points[i].want = Target { thirds: wants[i] }
+    setup.lights[i].power = Power { level }
+    setup.lights[i].locked = locked
+    setup.points[i].want = FStop { thirds: wants[i] }
   }
 
-  found = solved(studio, Camera { iso })
+  found = solved(setup, Camera { iso })
   expect solved(found, Camera { iso }) == found
-  for i, edit light in studio.lights {
+  for i, edit light in setup.lights {
     if not light.locked { light.power = found.lights[i].power }
   }
 
-  expect found == studio
+  expect found == setup
 }

@@ -1,7 +1,7 @@
 // Works out the power settings that give a wanted f-stop at the first marked point.
 import unicode
 import ./exposure { Camera }
-import ./f_stop { Spelling, Target }
+import ./f_stop { Spelling, FStop }
 import ./power { Level, Power }
 import ./setup { Setup }
 
@@ -11,19 +11,14 @@ pub table Unreachable | message: Str {
 }
 
 // Returns by how many third stops to raise every light. Moving them together keeps the ratios.
-fn shift_for(target: Target, setup: Setup, camera: Camera) -> Int {
+fn shift_for(target: FStop, setup: Setup, camera: Camera) -> Int {
   point = setup.points.first() else fail Unreachable.no_point
   lux = setup.lux_at(point.meter(), camera.shutter)
   metered = camera.thirds(lux) else fail Unreachable.no_light
   target.thirds - metered
 }
 
-pub fn advice(
-  target: Target,
-  setup: Setup,
-  camera: Camera,
-  spelling: Spelling = :standard,
-) -> Text {
+pub fn advice(target: FStop, setup: Setup, camera: Camera, spelling: Spelling = :standard) -> Text {
   shift = shift_for(target, setup, camera)
   label = f_stop.label(target.thirds, spelling)
   var rows: List<List<Text>> = [["light", "power for {label} at {setup.points[0].name}"]]

@@ -1,9 +1,9 @@
 import ./samples { portrait, shutter_speed }
 
-fn target(label: Str) -> Target { Target.read(label) else panic("it's a label") }
+fn labeled(label: Str) -> FStop { FStop.read(label) else panic("it's a label") }
 
 test "every light moves by the same amount" {
-  expect advice(target("f/11"), portrait(), Camera {}) == """
+  expect advice(labeled("f/11"), portrait(), Camera {}) == """
     light   power for f/11 at left cheek
     key     1/4+1/3
     fill    1/16+2/3
@@ -13,29 +13,29 @@ test "every light moves by the same amount" {
 }
 
 test "with the advised settings, the point meters at the target" {
-  wanted = Target { thirds: each(11..=26) }
-  var studio = portrait()
-  lines = advice(wanted, studio, Camera {}).lines()
-  for i, edit light in studio.lights {
+  wanted = FStop { thirds: each(11..=26) }
+  var setup = portrait()
+  lines = advice(wanted, setup, Camera {}).lines()
+  for i, edit light in setup.lights {
     light.power = Power.read(lines[i + 1].cut_last(' ').1 else "") else panic("it's in range")
   }
 
-  lux = studio.lux_at(studio.points[0].meter(), exposure.usual_shutter)
+  lux = setup.lux_at(setup.points[0].meter(), exposure.usual_shutter)
   expect Camera {}.suggestion(lux) == "{wanted}"
 }
 
 test "the advised settings meet the target with any camera, for flashes mixed with steady lights" {
   shutter = shutter_speed(each("1/250", "1/30"))
   camera = Camera { iso: each(50, 320), shutter }
-  wanted = Target { thirds: each(19..=21) }
-  var studio = portrait()
-  studio.lights[1].output = :candela(each(1000.0, 100_000.0))
-  lines = advice(wanted, studio, camera).lines()
-  for i, edit light in studio.lights {
+  wanted = FStop { thirds: each(19..=21) }
+  var setup = portrait()
+  setup.lights[1].output = :candela(each(1000.0, 100_000.0))
+  lines = advice(wanted, setup, camera).lines()
+  for i, edit light in setup.lights {
     light.power = Power.read(lines[i + 1].cut_last(' ').1 else "") else panic("it's in range")
   }
 
-  expect camera.suggestion(studio.lux_at(studio.points[0].meter(), shutter)) == "{wanted}"
+  expect camera.suggestion(setup.lux_at(setup.points[0].meter(), shutter)) == "{wanted}"
 }
 
 expect setting(0) == "1/1"
@@ -44,7 +44,7 @@ expect setting(-27) == "1/512"
 expect setting(-32) == "out of range: 1.7 stops under 1/512"
 
 test "a target needs a point that has light" {
-  studio = portrait()
-  expect advice(target("f/8"), Setup { ..studio, points: [] }, Camera {}) fails :no_point
-  expect advice(target("f/8"), Setup { ..studio, lights: [] }, Camera {}) fails :no_light
+  setup = portrait()
+  expect advice(labeled("f/8"), Setup { ..setup, points: [] }, Camera {}) fails :no_point
+  expect advice(labeled("f/8"), Setup { ..setup, lights: [] }, Camera {}) fails :no_light
 }

@@ -49,10 +49,10 @@ test "--camera-labels respells the points' f-stops and the target" with scenario
 }
 
 test "--camera-labels respells what's wanted and what it gets" with scenarios {
-  var studio = face_json.replace(`"f/8"`, `"f/9"`).replace(`"f/4"`, `"f/4+2/3"`)
-  studio = studio.replace(`"f/5.6"`, `"f/6.3"`).replace(`"f/8+1/3"`, `"f/13"`)
+  var json = face_json.replace(`"f/8"`, `"f/9"`).replace(`"f/4"`, `"f/4+2/3"`)
+  json = json.replace(`"f/5.6"`, `"f/6.3"`).replace(`"f/8+1/3"`, `"f/13"`)
   expect_report(
-    studio,
+    json,
     "--solve --camera-labels",
     """
       ISO 100, 1/125 s

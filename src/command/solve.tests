@@ -205,7 +205,7 @@ test "a setup that can't be solved gets no report and no map" with scenarios {
   key = `{"name": "key", "position": [-1.1, 2.1, 3.1], "output": {"guide_number": 40},`
     + `"shape": {"type": "softbox", "width": 0.6, "height": 0.9}},`
   nape = `{"name": "nape", "position": [0, 1.6, 1.9], "facing": {"pan": 180}, "want": "f/4"},`
-  (studio, message) = each(
+  (json, message) = each(
     ("{portrait_json}", "--solve needs a point that has a want"),
     (
       clashing.replace(`"points": [`, `"points": [` + nape + nape.replace("nape", "neck")),
@@ -218,7 +218,7 @@ test "a setup that can't be solved gets no report and no map" with scenarios {
   )
 
   with_tool(() => {
-    write_file("setup.json", studio)
+    write_file("setup.json", json)
     expect run_command("setup.json --solve --map a.ppm --size 100") == refused(1, message)
     expect read_file_bytes("a.ppm") is none
   })
@@ -244,7 +244,7 @@ test "--solve names a want that no light reaches, ahead of too many unlocked lig
 
 test "--solve refuses a want at a point that's edge-on to the only light" with scenarios {
   key = softbox_json("key", `"position": [1.4, 0, 1], "aim": {"pan": 45}`, height: 0.6)
-  studio = setup_json(
+  json = setup_json(
     [key],
     [
       `{"name": "hem", "position": [0.4, 0], "want": "f/8"}`,
@@ -253,7 +253,7 @@ test "--solve refuses a want at a point that's edge-on to the only light" with s
   )
 
   with_tool(() => {
-    write_file("setup.json", studio)
+    write_file("setup.json", json)
     expect run_command("setup.json --solve")
       == refused(1, "--solve can't meet the want of hem, since no light reaches it")
     expect run_command("setup.json --target f/8")
@@ -263,7 +263,7 @@ test "--solve refuses a want at a point that's edge-on to the only light" with s
 
 test "--solve refuses a want where the only light just touches the horizon" with scenarios {
   key = softbox_json("key", `"position": [0.1, 1.6, 3]`)
-  studio = setup_json(
+  json = setup_json(
     [key],
     [
       `{"name": "ear", "position": [1.4, 1.6, 2], "facing": {"pan": 45}, "want": "f/8"}`,
@@ -272,7 +272,7 @@ test "--solve refuses a want where the only light just touches the horizon" with
   )
 
   with_tool(() => {
-    write_file("setup.json", studio)
+    write_file("setup.json", json)
     expect run_command("setup.json --solve")
       == refused(1, "--solve can't meet the want of ear, since no light reaches it")
   })
