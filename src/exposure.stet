@@ -3,7 +3,7 @@ import ./checked_math { log2 }
 import ./f_stop { Spelling }
 import ./illuminance { Lux }
 
-// The constant C of a meter with a flat receptor, in N^2 / t = lux * ISO / C (ISO 2720).
+// The constant C of a meter with no dome, in N^2 / t = lux * ISO / C (ISO 2720).
 const calibration = 250.0
 
 pub type Iso = Int where 1 <= it <= 10_000_000

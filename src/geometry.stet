@@ -39,7 +39,8 @@ pub fn Aim.rotation(self) -> space.Mat3<F64> {
 
 pub fn Aim.facing(self) -> Vec3 { @rotation().apply(vec3(0.0, 0.0, -1.0)) }
 
-// Unlike a quaternion, this is exact at right angles, so a light that's edge-on leaks nothing.
+// Unlike a quaternion, this is exact at right angles. So the report says that a light which is
+// turned along the plane misses it, and not that it's aimed at some vastly distant spot.
 fn turn(axis: Vec3, degrees: Degrees) -> space.Mat3<F64> {
   space.Mat3.from_axis_cos_sin(axis, checked_math.cos_sin(degrees))
     else panic("an axis has a length")
@@ -56,7 +57,20 @@ proof fn product_is_bounded(a: space.Mat3<F64>, b: space.Mat3<F64>) {
   claim is_bounded(a.times(b), 100.0)
 }
 
-// A flat light meter: where it's held, and the direction that it faces.
+// An endless surface through a place. Its front is the side that it faces.
+pub type Surface { pub readonly place: Vec3, pub readonly facing: Vec3 }
+  claim is_within(@place, 1e4) and is_within(@facing, 1.0)
+
+pub const subject_plane = Surface { place: vec3(0.0, 0.0, 0.0), facing: vec3(0.0, 0.0, 1.0) }
+
+// Returns how far in front of the surface a place is, which is negative behind it.
+pub fn Surface.depth_of(self, other: Vec3) -> F64 {
+  claim if is_within(other, 1e6) { result.abs() <= 1e7 }
+
+  @facing.dot(other - @place)
+}
+
+// A light meter with no dome: where it's held, and the direction that it faces.
 pub type Meter { pub readonly place: Vec3, pub readonly facing: Vec3 }
   claim is_within(@place, 1e4) and is_within(@facing, 1.0)
 
@@ -69,21 +83,19 @@ pub fn Meter.new(place: Vec3, aim: Aim) -> Meter {
   Meter { place, facing: vec3(pan.y * tilt.x, tilt.y, pan.x * tilt.x) }
 }
 
-// A meter that lies on the plane.
+// A flat meter lies on the plane and faces the camera.
 pub fn Meter.flat(spot: Spot) -> Meter {
   Meter { place: vec3(spot.x, spot.y, 0.0), facing: vec3(0.0, 0.0, 1.0) }
 }
 
+// This goes by where the meter ends up facing, so it holds at a pan of 360. `Point.is_written_flat`
+// doesn't.
 pub fn Meter.is_flat(self) -> Bool { @place.z == 0.0 and @facing == vec3(0.0, 0.0, 1.0) }
 
-// Returns how far in front of the meter's surface a place is, which is negative behind it.
-pub fn Meter.depth_of(self, other: Vec3) -> F64 {
-  claim if is_within(other, 1e6) { result.abs() <= 1e7 }
+// A meter sees only what's in front of this.
+pub fn Meter.horizon(self) -> Surface { Surface { place: @place, facing: @facing } }
 
-  @facing.dot(other - @place)
-}
-
-// The flat face that a light shines from.
+// The face that a light shines from.
 pub type Shape = softbox(Rectangle) | strobe(Disc)
 
 pub data Rectangle { width: Length, height: Length }

@@ -1,15 +1,18 @@
-// How much light reaches a flat meter, on the subject plane or in front of it.
-import vectors { vec2, vec3 }
+// How much light reaches a meter, on the subject plane or in front of it.
+import vectors { vec3 }
 import ./checked_math
-import ./geometry { Aim, Meter, Shape, Vec3, is_within }
+import ./geometry { Aim, Meter, Shape, Surface, Vec3, is_within }
 
 pub type Lux = F64 where 0.0 <= it <= F64.max_value()
 
 // In meters. Anything no further than this in front of a light or a meter is edge-on to it. That's
 // far more than rounding can move a place, so it doesn't matter where in the studio they stand.
+//
+// `Source.may_reach` and the claims of `Source.lux_at` write 1e-9 out on purpose. They state the
+// rule, so a slip in this constant mustn't change them too.
 const edge_on_depth = 1e-9
 
-// A light, as a flat face that glows evenly on one side.
+// A light, as a face that glows evenly on one side.
 pub type Source {
   pub readonly center: Vec3,
   pub readonly facing: Vec3,
@@ -30,13 +33,13 @@ pub fn Source.new(center: Vec3, aim: Aim, shape: Shape, candela: F64) -> Source 
   Source {
     center,
     facing: aim.facing(),
-    outline: part_in_front(face, Meter.flat(vec2(0.0, 0.0))),
+    outline: part_in_front(face, geometry.subject_plane),
     luminance: candela / shape.area(),
   }
 }
 
-// Cuts a polygon along a meter's surface, taken as endless.
-fn part_in_front(polygon: [Vec3], meter: Meter) -> List<Vec3> {
+// Cuts a polygon along a surface.
+fn part_in_front(polygon: [Vec3], surface: Surface) -> List<Vec3> {
   proved require every corner in polygon { is_within(corner, 1e6) }
   claim every corner in result { is_within(corner, 1e8) }
   claim if every corner in polygon { is_within(corner, 5e4) } {
@@ -46,10 +49,10 @@ fn part_in_front(polygon: [Vec3], meter: Meter) -> List<Vec3> {
   var kept = List<Vec3>()
   for i, from in polygon {
     to = polygon[(i + 1) % polygon.size]
-    (from_depth, to_depth) = (meter.depth_of(from), meter.depth_of(to))
+    (from_depth, to_depth) = (surface.depth_of(from), surface.depth_of(to))
     if from_depth > 0.0 { kept.push(from) }
     if (from_depth > 0.0) != (to_depth > 0.0) {
-      kept.push(crossing(from, to, fraction_to_zero(from_depth, to_depth), meter))
+      kept.push(crossing(from, to, fraction_to_zero(from_depth, to_depth), surface))
     }
   }
 
@@ -64,14 +67,14 @@ fn fraction_to_zero(from: F64, to: F64) -> F64 {
   from / (from - to)
 }
 
-fn crossing(from: Vec3, to: Vec3, fraction: F64, meter: Meter) -> Vec3 {
+fn crossing(from: Vec3, to: Vec3, fraction: F64, surface: Surface) -> Vec3 {
   proved require is_within(from, 1e6), is_within(to, 1e6), 0.0 <= fraction <= 1.0
   claim is_within(result, 1e8)
   claim if is_within(from, 5e4) and is_within(to, 5e4) { is_within(result, 1e6) }
 
-  // Rounding can leave this just off the meter's surface, so it's moved back there.
+  // Rounding can leave this just off the surface, so it's moved back there.
   place = from.mix(to, fraction)
-  place - meter.facing * meter.depth_of(place)
+  place - surface.facing * surface.depth_of(place)
 }
 
 pub fn Source.is_behind_plane(self) -> Bool { @center.z <= 0.0 }
@@ -84,19 +87,19 @@ pub fn Source.lux_at(self, meter: Meter) -> Lux {
   claim if @facing.dot(meter.place - @center) <= 1e-9 { result == 0.0 }
 
   // Nor does one that's behind the meter, or rises no more than that over its horizon.
-  claim if every corner in @outline { meter.depth_of(corner) <= 1e-9 } { result == 0.0 }
+  claim if every corner in @outline { meter.horizon().depth_of(corner) <= 1e-9 } { result == 0.0 }
 
   claim result <= 2e41  // That's loose, but enough to show that `total` can't overflow.
   claim never panics except [checked_math.library_fault]
 
   if @is_behind_plane() or @facing.dot(meter.place - @center) <= edge_on_depth { return 0.0 }
-  if @outline.all(corner => meter.depth_of(corner) <= edge_on_depth) { return 0.0 }
+  if @outline.all(corner => meter.horizon().depth_of(corner) <= edge_on_depth) { return 0.0 }
 
-  // The outline has been cut along the plane already.
+  // A flat meter's horizon is the plane, which the outline has been cut along already.
   view = if meter.is_flat() {
     falloff(@outline, meter)
   } else {
-    falloff(part_in_front(@outline, meter), meter)
+    falloff(part_in_front(@outline, meter.horizon()), meter)
   }
 
   prove 0.0 <= @luminance * view <= 2e41
@@ -164,11 +167,12 @@ pub spec fn sum_in_order(sources: [Source], meter: Meter) -> F64 {
 // To a proof, this is none where `lux_at` would panic, as it does rather than return a NaN.
 fn known_lux(source: Source, meter: Meter) -> Lux? { source.lux_at(meter) }
 
-// Whether a light is in front of the plane, and it and the meter are in front of each other.
+// Whether a light is in front of the plane, and it and the meter are in front of each other. Like
+// the claims of `lux_at`, this doesn't use `edge_on_depth`, which is the code's.
 pub spec fn Source.may_reach(self, meter: Meter) -> Bool {
   not (@center.z <= 0.0
     or @facing.dot(meter.place - @center) <= 1e-9
-    or every corner in @outline { meter.depth_of(corner) <= 1e-9 })
+    or every corner in @outline { meter.horizon().depth_of(corner) <= 1e-9 })
 }
 
 // Wherever in the list a light is added, no spot gets darker, even by a rounding error.

@@ -1,4 +1,5 @@
 import math { pi }
+import vectors { vec2 }
 import ./geometry { Coordinate, Disc, Rectangle }
 
 const origin = flat(0.0, 0.0)

@@ -137,7 +137,7 @@ fn marker_for(point: Point, frame: Frame, grid: Grid) -> Marker {
     y: frame.top + grid.row_at(point.spot().y),
   }
 
-  Marker { middle, symbol: if point.lies_flat() { :cross } else { :ring } }
+  Marker { middle, symbol: if point.is_written_flat() { :cross } else { :ring } }
 }
 
 // A ruler's tick, and where its line and its label are in the picture.

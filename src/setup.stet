@@ -49,7 +49,11 @@ pub fn Point.spot(self) -> Spot {
 
 fn Point.z(self) -> Coordinate { @position.get(2) else 0.0 }
 
-pub fn Point.lies_flat(self) -> Bool { @z() == 0.0 and @facing.pan == 0.0 and @facing.tilt == 0.0 }
+// Whether the point's z, pan and tilt are all 0. A pan or tilt of 360 isn't, even though the meter
+// then faces the camera, and `Meter.is_flat` holds.
+pub fn Point.is_written_flat(self) -> Bool {
+  @z() == 0.0 and @facing.pan == 0.0 and @facing.tilt == 0.0
+}
 
 pub fn Point.meter(self) -> Meter {
   claim identical(result.place, vec3(@position[0], @position[1], @position.get(2) else 0.0))
@@ -124,7 +128,8 @@ pub proof fn adding_a_light_never_darkens(
     before <= after
   }
 
-  // If it's behind the plane, or faces away from the meter, the total there doesn't change at all.
+  // The total doesn't change at all if the light is behind the plane, faces away from the meter or
+  // is edge-on to it, or doesn't rise over the meter's horizon.
   claim if fewer.lux_at(meter, shutter) returns before
       and more.lux_at(meter, shutter) returns after {
     if more.lights[at].source(shutter) returns added { before == after or added.may_reach(meter) }

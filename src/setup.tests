@@ -89,6 +89,12 @@ test "a point lies flat on the plane unless it says otherwise" {
   expect turned.points[2].meter().facing == vec3(-1.0, 0.0, 0.0)
 }
 
+test "a whole turn leaves a point's meter flat, though the point isn't written flat" {
+  facing = each(Aim { pan: 360.0 }, Aim { tilt: -360.0 })
+  point = Point { name: "ear", position: [0.0, 0.0], facing }
+  expect point.meter().is_flat() and not point.is_written_flat()
+}
+
 test "a point may have a want, and a light may be locked" {
   wanting = portrait_json.replace("2.0]", `2.0], "want": "f/5.6+1/3"`)
   setup = parse(wanting.replace(`"1/8"`, `"1/8", "locked": true`))
