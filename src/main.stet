@@ -6,8 +6,9 @@ import ./exposure { Camera, Iso, Shutter }
 import ./f_stop { Spelling, FStop }
 import ./grid { Resolution }
 import ./light_map
+import ./map_file
 import ./report
-import ./setup
+import ./setup { Setup }
 import ./solve
 import ./target
 
@@ -30,22 +31,24 @@ Options is cli.Cli {
   map as "--map FILE"
 }
 
+fn Options.camera(self) -> Camera { Camera { iso: @iso, shutter: @shutter } }
+
 // The ways that a run can fail. Each one holds the message for the user.
-type Failure = bad_setup(Text) | bad_option(Text) | read_failed(Text) | write_failed(Text)
+type Failure =
+  | bad_setup(Text)  // It has a mistake, or it can't give what the options ask for.
+  | unreadable_setup(Text)
+  | map_refused(Text)  // The map's file may hold something that mustn't be lost.
+  | write_failed(Text)
 
 spec fn is_chosen(camera: Camera, options: Options) -> Bool {
   camera.iso == options.iso and identical(camera.shutter, options.shutter)
 }
 
-// Whether a file has nothing to lose but a picture: it's empty, or it begins as a PPM does.
-spec fn is_expendable(contents: [u8]) -> Bool {
-  contents.is_empty()
-    or (contents.size >= 3
-      and contents[0] == 'P'
-      and contents[1] is '3' | '6'
-      and contents[2] is ' ' | '\t'..='\r')
+spec fn was_solved(shown: Setup) -> Bool {
+  any solve.solved(_, _) returned found { identical(shown, found) }
 }
 
+// The claims are here, and not on the steps, so that they cover every call that a run makes.
 fn run(options: Options) {
   // The report, the power settings and the map are all for the camera that the options describe.
   claim before report.text(_, used, _) { is_chosen(used, options) }
@@ -59,51 +62,44 @@ fn run(options: Options) {
 
   // With --solve, they're all for the powers that it found.
   claim before report.text(shown, _, _) {
-    if options.solve {
-      any solve.solved(_, _) returned found { identical(shown, found) }
-    }
+    if options.solve { was_solved(shown) }
   }
 
   claim before light_map.draw(shown, _, _) {
-    if options.solve {
-      any solve.solved(_, _) returned found { identical(shown, found) }
-    }
+    if options.solve { was_solved(shown) }
   }
 
-  claim before solve.misses_table(shown, _, _) {
-    any solve.solved(_, _) returned found { identical(shown, found) }
-  }
+  claim before solve.misses_table(shown, _, _) { was_solved(shown) }
 
   // --camera-labels alone chooses the spelling.
   claim before report.text(_, _, used) { (used is :camera) == options.camera_labels }
   claim before target.advice(_, _, _, used) { (used is :camera) == options.camera_labels }
   claim before solve.misses_table(_, _, used) { (used is :camera) == options.camera_labels }
 
-  // The one file that's written is the map, once it has been found not to be the setup file.
+  // The one file that's written is the map, and never over the setup file or anything but a PPM.
   claim never uses files except [files.read, io.save]
   claim before io.save(path, _, _) { io.is_same_file(path, options.setup.path()) returned false }
+  claim before io.save(path, _, _) { map_file.was_found_expendable(path) }
 
-  // If a file was there, it has been read, and it held nothing but a PPM.
-  claim before io.save(path, _, _) {
-    any io.stat(looked_at) returned found {
-      looked_at == path
-        and if found?.kind is :file {
-          every contents: List<u8> {
-            if io.holds(path.display(), contents) { is_expendable(contents) }
-          }
-        }
-    }
-  }
+  written = read_setup(options.setup)
+  setup = if options.solve { solve_setup(written, options.camera()) } else { written }
+  text = whole_report(setup, options)
+  if options.map is some(file) { save_map(file, setup, options) }
+  print_report(text)
+}
 
-  bytes = io.read(options.setup.path()) catch e { fail Failure.read_failed("{e}") }
-  written = setup.parse(bytes) catch e { fail Failure.bad_setup("{options.setup.text()}: {e}") }
-  camera = Camera { iso: options.iso, shutter: options.shutter }
-  setup = if options.solve {
-    solve.solved(written, camera) catch e { fail Failure.bad_setup(e.message()) }
-  } else {
-    written
-  }
+fn read_setup(file: cli.File) -> Setup {
+  bytes = io.read(file.path()) catch e { fail Failure.unreadable_setup("{e}") }
+  setup.parse(bytes) catch e { fail Failure.bad_setup("{file.text()}: {e}") }
+}
 
+fn solve_setup(written: Setup, camera: Camera) -> Setup {
+  solve.solved(written, camera) catch e { fail Failure.bad_setup(e.message()) }
+}
+
+// Returns the report, with the table that --solve or --target adds.
+fn whole_report(setup: Setup, options: Options) -> Text {
+  camera = options.camera()
   spelling: Spelling = if options.camera_labels { :camera } else { :standard }
   var text = report.text(setup, camera, spelling)
   if options.solve { text.add("\n{solve.misses_table(setup, camera, spelling)}") }
@@ -115,40 +111,26 @@ fn run(options: Options) {
     text.add("\n{advice}")
   }
 
-  if options.map is some(file) {
-    is_setup = io.is_same_file(file.path(), options.setup.path()) catch e {
-      fail Failure.write_failed("{e}")
+  text
+}
+
+fn save_map(file: cli.File, setup: Setup, options: Options) {
+  {
+    // `save` would refuse this too, but only after the drawing, which can take seconds.
+    map_file.refuse_setup(file, options.setup)
+    map_file.save(file, light_map.draw(setup, options.camera(), options.size).ppm(), options.setup)
+  } catch e {
+    match e {
+      map_file.Refusal(refusal) => fail Failure.map_refused(refusal.message())
+      io.Error(error) => fail Failure.write_failed("{error}")
     }
-
-    if is_setup {
-      fail Failure.bad_option("--map would overwrite the setup file")
-    }
-
-    // Drawing can take seconds, so the file is looked at afterward, just before it's replaced.
-    ppm = light_map.draw(setup, camera, options.size).ppm()
-    is_allowed = may_replace(file.path()) catch e {
-      fail Failure.read_failed("--map won't replace a file that it can't read: {e}")
-    }
-
-    if not is_allowed {
-      fail Failure.bad_option("--map would overwrite {file.text()}, which isn't a PPM")
-    }
-
-    io.save(file.path(), ppm) catch e { fail Failure.write_failed("{e}") }
-  }
-
-  io.with_stdout(add => add(text)) catch e {
-    fail Failure.write_failed("the report is incomplete: {e}")
   }
 }
 
-// Only a regular file is read, since `io.save` replaces nothing else, and a device could wait.
-fn may_replace(path: Path) -> Bool {
-  if io.stat(path)?.kind is not :file { return true }
-
-  var start = [u8(0); 3]
-  size = io.open(path).read_at(0, edit start)
-  size == 0 or (size == 3 and start is ['P', '3' | '6', ' ' | '\t'..='\r'])
+fn print_report(text: Str) {
+  io.with_stdout(add => add(text)) catch e {
+    fail Failure.write_failed("the report is incomplete: {e}")
+  }
 }
 
 // Prints the message on standard error, with any control characters escaped, and returns the code.
@@ -163,7 +145,7 @@ fn main() -> u8 {
   run(options) catch failure {
     return match failure {
       :bad_setup(message) => report_error(1, message)
-      :bad_option(message) | :read_failed(message) => report_error(2, message)
+      :unreadable_setup(message) | :map_refused(message) => report_error(2, message)
       :write_failed(message) => report_error(3, message)
     }
   }
