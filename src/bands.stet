@@ -67,11 +67,10 @@ const hues = [
 const shades: [F32; 3] = [0.62, 0.8, 1.0]
 
 pub fn Scale.color(self, reading: Int?) -> Rgb {
-  thirds = reading else return shading.black
-  match @band(thirds) {
+  match @band(reading) {
     :unlit => shading.black
     :under => srgb(0x2c2740)
-    :stop(stop) => @hue(stop) * shades[thirds.floor_mod(3)]
+    :stop(stop) => @hue(stop) * shades[(reading else panic("a stop has light")).floor_mod(3)]
     :over => shading.white
   }
 }

@@ -1,5 +1,6 @@
 // Lettering for the map. It has just the characters that the map's own labels use.
 import shading { Rgb }
+import ./area { Area }
 import ./picture { Picture }
 
 // Each glyph is 7 rows of 5 dots, from the top.
@@ -45,7 +46,8 @@ pub fn Font.write(self, edit picture: Picture, left: Int, top: Int, text: Str, c
   for i, character in text.bytes {
     for at, mark in glyph(character).bytes {
       if mark != '#' { continue }
-      picture.fill(left + (6 * i + at % 6) * @dot, top + at / 6 * @dot, @dot, @dot, color)
+      (x, y) = (left + (6 * i + at % 6) * @dot, top + at / 6 * @dot)
+      picture.fill(Area { left: x, top: y, width: @dot, height: @dot }, color)
     }
   }
 }

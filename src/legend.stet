@@ -1,5 +1,6 @@
 // The key to the map's colors, with a row for each band.
 import shading { Rgb }
+import ./area { Area }
 import ./bands { Scale, Stop }
 import ./f_stop
 import ./font { Font }
@@ -47,8 +48,12 @@ pub fn draw(edit picture: Picture, left: Int, top: Int, listed: [Row], font: Fon
   side = swatch_side * font.dot
   for i, row in listed {
     y = top + i * row_pitch * font.dot
-    picture.fill(left - 1, y - 1, 3 * side + 2, side + 2, ink * 0.2)
-    for third, color in row.swatches { picture.fill(left + third * side, y, side, side, color) }
+    strip = Area { left, top: y, width: 3 * side, height: side }
+    picture.fill(strip.grown(1), ink * 0.2)
+    for third, color in row.swatches {
+      picture.fill(Area { ..strip, left: left + third * side, width: side }, color)
+    }
+
     text_top = y + (side - font.height()) / 2
     font.write(edit picture, left + label_offset * font.dot, text_top, row.label, ink)
   }

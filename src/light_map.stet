@@ -114,12 +114,13 @@ fn reading_at(point: Point, setup: Setup, camera: Camera) -> Int? {
 }
 
 fn draw_cells(edit picture: Picture, frame: Frame, grid: Grid, scale: Scale) {
-  picture.fill(frame.left - 1, frame.top - 1, grid.columns + 2, grid.rows + 2, ink * 0.2)
+  cells = Area { left: frame.left, top: frame.top, width: grid.columns, height: grid.rows }
+  picture.fill(cells.grown(1), ink * 0.2)
   for row in 0..grid.rows {
     for column in 0..grid.columns {
       color = scale.color(grid.thirds(column, row))
       shade = if is_on_contour(grid, scale, column, row) { contour_shade } else { 1.0 }
-      picture.fill(frame.left + column, frame.top + row, 1, 1, color * shade)
+      picture.fill(Pixel { x: cells.left + column, y: cells.top + row }.area(), color * shade)
     }
   }
 }
@@ -172,6 +173,6 @@ fn ruler_marks(frame: Frame, grid: Grid) -> List<RulerMark> {
 }
 
 fn RulerMark.draw(self, edit picture: Picture, font: Font) {
-  picture.fill(@line.left, @line.top, @line.width, @line.height, ink)
+  picture.fill(@line, ink)
   font.write(edit picture, @lettering.left, @lettering.top, @label, ink)
 }

@@ -31,11 +31,7 @@ pub fn draw(
   }
 
   middles = markers.map(marker => marker.middle)
-  for middle in middles {
-    taken.push(
-      Area { left: middle.x, top: middle.y, width: 1, height: 1 }.grown(marker_reach * font.dot)
-    )
-  }
+  for middle in middles { taken.push(middle.area().grown(marker_reach * font.dot)) }
 
   for i, middle in middles {
     number = "{i + 1}"
@@ -45,7 +41,7 @@ pub fn draw(
         and is_nearest(middle, middles, place.middle())
     }) else continue
 
-    picture.fill(plate.left, plate.top, plate.width, plate.height, paper)
+    picture.fill(plate, paper)
     font.write(edit picture, plate.left + font.dot, plate.top + font.dot, number, shading.white)
     taken.push(plate)
   }
@@ -53,18 +49,17 @@ pub fn draw(
 
 // Draws the symbol with a line that spreads `half` pixels to each side.
 fn Marker.stroke(self, edit picture: Picture, radius: Int, half: Int, color: Rgb) {
-  Pixel { x, y } = @middle
   reach = radius + half
   match @symbol {
     :cross => {
-      picture.fill(x - reach, y - half, 2 * reach + 1, 2 * half + 1, color)
-      picture.fill(x - half, y - reach, 2 * half + 1, 2 * reach + 1, color)
+      picture.fill(@middle.area().stretched(reach, half), color)
+      picture.fill(@middle.area().stretched(half, reach), color)
     }
     :ring => for down in -reach..=reach {
       for across in -reach..=reach {
         distance = F64(across * across + down * down).sqrt().round()
         if (distance - F64(radius)).abs() <= F64(half) {
-          picture.fill(x + across, y + down, 1, 1, color)
+          picture.fill(Pixel { x: @middle.x + across, y: @middle.y + down }.area(), color)
         }
       }
     }

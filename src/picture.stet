@@ -1,5 +1,6 @@
 // A picture in memory, and its PPM file.
 import shading { Rgb }
+import ./area { Area }
 
 pub type Picture {
   pub readonly width: Int,
@@ -9,15 +10,15 @@ pub type Picture {
 
 pub fn Picture.new(width: Size, height: Size, background: Rgb) -> Picture {
   var picture = Picture { width, height, bytes: List.filled(3 * width * height, u8(0)) }
-  picture.fill(0, 0, width, height, background)
+  picture.fill(Area { left: 0, top: 0, width, height }, background)
   picture
 }
 
-// Paints the part of a rectangle that's inside the picture.
-pub fn Picture.fill(edit self, left: Int, top: Int, width: Int, height: Int, color: Rgb) {
+// Paints the part of an area that's inside the picture.
+pub fn Picture.fill(edit self, area: Area, color: Rgb) {
   channels = color.opaque().to_packed().le_bytes()
-  for y in max(top, 0)..min(top + height, @height) {
-    for x in max(left, 0)..min(left + width, @width) {
+  for y in max(area.top, 0)..min(area.bottom(), @height) {
+    for x in max(area.left, 0)..min(area.right(), @width) {
       for i in 0..3 { @bytes[3 * (y * @width + x) + i] = channels[i] }
     }
   }
