@@ -4,44 +4,17 @@ import shading
 import ./area { Area, Pixel }
 import ./bands { Scale }
 import ./exposure { Camera }
-import ./font { Font }
 import ./geometry { Meter }
 import ./grid { Grid, Resolution }
+import ./layout { Layout }
 import ./legend
 import ./markers { Marker }
 import ./picture { Picture }
-import ./ruler { Tick }
-import ./setup { Plane, Point, Setup }
+import ./setup { Point, Setup }
 
 const paper = shading.srgb(0x17181c)
 const ink = shading.srgb(0xe6e6e6)
 const contour_shade: F32 = 0.15
-
-// In the font's dots. The grid's margins leave room for the number of a point on its edge.
-const title_top = 8
-const grid_top = 32
-const legend_gap = 18
-
-// Where the grid's top left cell is in the picture, and the lettering that goes around it.
-data Frame { left: Int, top: Int, font: Font, across: List<Tick>, up: List<Tick> }
-
-fn frame_for(plane: Plane, resolution: Resolution) -> Frame {
-  font = Font { dot: resolution.ceil_div(500) }
-
-  // Ticks are far enough apart for a label of 7 characters, and more if the labels are longer.
-  meters_per_pixel = max(plane.width(), plane.height()) / F64(resolution)
-  var spacing = 45 * font.dot
-  loop {
-    across = ruler.ticks(plane.left, plane.right, F64(spacing) * meters_per_pixel)
-    up = ruler.ticks(plane.bottom, plane.top, F64(spacing) * meters_per_pixel)
-    widest = (across + up).map(tick => font.width(tick.label)).max() else 0
-    if widest + 4 * font.dot <= spacing {
-      return Frame { left: widest + 12 * font.dot, top: grid_top * font.dot, font, across, up }
-    }
-
-    spacing = widest + 4 * font.dot
-  }
-}
 
 pub fn draw(setup: Setup, camera: Camera, resolution: Resolution) -> Picture {
   // The cells that are drawn were metered from this setup, for this camera.
@@ -69,35 +42,20 @@ pub fn draw(setup: Setup, camera: Camera, resolution: Resolution) -> Picture {
   scale = Scale.covering(dimmest, brightest, marked_readings(setup, camera))
   key = legend.rows(scale, dimmest, brightest)
 
-  frame = frame_for(setup.plane, resolution)
-  font = frame.font
-  gap = 12 * font.dot
   title = "{camera}"
-  marks = ruler_marks(frame, grid)
-  legend_left = left_of_legend(frame, grid, marks)
-  width = max(legend_left + legend.width(font), frame.left + font.width(title)) + gap
-  height = frame.top + max(grid.rows + gap, legend.height(key, font)) + gap
+  layout = Layout(grid, resolution, title, key)
+  font = layout.font
+  var picture = Picture(layout.width, layout.height, paper)
+  font.write(edit picture, layout.title.x, layout.title.y, title, ink)
+  draw_cells(edit picture, layout.cells, grid, scale)
+  for mark in layout.marks { mark.draw(edit picture, font, ink) }
+  legend.draw(edit picture, layout.legend.x, layout.legend.y, key, font, ink)
 
-  var picture = Picture(width, height, paper)
-  font.write(edit picture, frame.left, title_top * font.dot, title, ink)
-  draw_cells(edit picture, frame, grid, scale)
-  for mark in marks { mark.draw(edit picture, font) }
-  legend.draw(edit picture, legend_left, frame.top, key, font, ink)
-
-  // The points' numbers go under the title, left of the legend, and around the rulers.
-  under_title = title_top * font.dot + font.height()
-  room = Area { left: 0, top: under_title, width: legend_left, height: height - under_title }
-  rulers = marks.flat_map(mark => [mark.line, mark.lettering])
-  marked = setup.points.map(point => marker_for(point, frame, grid))
-  markers.draw(edit picture, marked, room, rulers, font, paper)
+  // The points' numbers keep clear of the rulers.
+  rulers = layout.marks.flat_map(mark => [mark.line, mark.lettering])
+  marked = setup.points.map(point => marker_for(point, layout.cells, grid))
+  markers.draw(edit picture, marked, layout.room_for_numbers, rulers, font, paper)
   picture
-}
-
-// The legend may reach down past the ruler, whose last label may stick out past the grid.
-fn left_of_legend(frame: Frame, grid: Grid, marks: [RulerMark]) -> Int {
-  past_grid = frame.left + grid.columns + legend_gap * frame.font.dot
-  past_labels = marks.map(mark => mark.lettering.right() + 4 * frame.font.dot).max()
-  max(past_grid, past_labels else past_grid)
 }
 
 fn marked_readings(setup: Setup, camera: Camera) -> List<Int> {
@@ -113,8 +71,7 @@ fn reading_at(point: Point, setup: Setup, camera: Camera) -> Int? {
   camera.thirds(setup.lux_at(Meter.flat(point.spot()), camera.shutter))
 }
 
-fn draw_cells(edit picture: Picture, frame: Frame, grid: Grid, scale: Scale) {
-  cells = Area { left: frame.left, top: frame.top, width: grid.columns, height: grid.rows }
+fn draw_cells(edit picture: Picture, cells: Area, grid: Grid, scale: Scale) {
   picture.fill(cells.grown(1), ink * 0.2)
   for row in 0..grid.rows {
     for column in 0..grid.columns {
@@ -132,47 +89,11 @@ fn is_on_contour(grid: Grid, scale: Scale, column: Int, row: Int) -> Bool {
     or (row + 1 < grid.rows and scale.band(grid.thirds(column, row + 1)) != band)
 }
 
-fn marker_for(point: Point, frame: Frame, grid: Grid) -> Marker {
+fn marker_for(point: Point, cells: Area, grid: Grid) -> Marker {
   middle = Pixel {
-    x: frame.left + grid.column_at(point.spot().x),
-    y: frame.top + grid.row_at(point.spot().y),
+    x: cells.left + grid.column_at(point.spot().x),
+    y: cells.top + grid.row_at(point.spot().y),
   }
 
   Marker { middle, symbol: if point.is_written_flat() { :cross } else { :ring } }
-}
-
-// A ruler's tick, and where its line and its label are in the picture.
-data RulerMark { label: Text, line: Area, lettering: Area }
-
-fn ruler_marks(frame: Frame, grid: Grid) -> List<RulerMark> {
-  length = 3 * frame.font.dot
-  height = frame.font.height()
-  bottom = frame.top + grid.rows
-  var marks = List<RulerMark>()
-  for tick in frame.across {
-    x = frame.left + grid.column_at(tick.meters)
-    width = frame.font.width(tick.label)
-    marks.push(RulerMark {
-      label: tick.label,
-      line: Area { left: x, top: bottom, width: 1, height: length },
-      lettering: Area { left: x - width / 2, top: bottom + 2 * length, width, height },
-    })
-  }
-
-  for tick in frame.up {
-    y = frame.top + grid.row_at(tick.meters)
-    width = frame.font.width(tick.label)
-    marks.push(RulerMark {
-      label: tick.label,
-      line: Area { left: frame.left - length, top: y, width: length, height: 1 },
-      lettering: Area { left: frame.left - 2 * length - width, top: y - height / 2, width, height },
-    })
-  }
-
-  marks
-}
-
-fn RulerMark.draw(self, edit picture: Picture, font: Font) {
-  picture.fill(@line, ink)
-  font.write(edit picture, @lettering.left, @lettering.top, @label, ink)
 }

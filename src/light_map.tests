@@ -1,11 +1,18 @@
 import vectors { vec2 }
 import ./f_stop
+import ./font { Font }
 import ./geometry
 import ./illuminance
 import ./pixels { channels, pixels_of, places_of, text_at }
 import ./report
+import ./ruler { Rulers }
 import ./samples { lamp, portrait, shutter_speed, strobe }
-import ./setup { Light }
+import ./setup { Light, Plane }
+
+// The cells, the rulers and the font are the same whatever the lights, the title and the legend.
+fn layout_for(plane: Plane, resolution: Resolution) -> Layout {
+  Layout(Grid(plane, resolution, [], Camera {}), resolution, "", [])
+}
 
 test "each pixel has the color of the f-stop at its place, or is on a contour" {
   setup = Setup { ..portrait(), points: [] }
@@ -13,7 +20,7 @@ test "each pixel has the color of the f-stop at its place, or is on a contour" {
   sources = setup.sources(camera.shutter)
   (dimmest, brightest) = Grid(setup.plane, 150, sources, camera).extremes() else panic("it's lit")
   scale = Scale.covering(dimmest, brightest, [])
-  frame = frame_for(portrait().plane, 150)
+  layout = layout_for(portrait().plane, 150)
   picture = draw(setup, camera, 150)
 
   // The plane is 3 by 2.2 meters, so a cell is 2 cm.
@@ -31,7 +38,7 @@ test "each pixel has the color of the f-stop at its place, or is on a contour" {
         on_contours += 1
       }
 
-      expect picture.pixel(frame.left + x, frame.top + y) == channels(color)
+      expect picture.pixel(layout.cells.left + x, layout.cells.top + y) == channels(color)
     }
   }
 
@@ -40,25 +47,26 @@ test "each pixel has the color of the f-stop at its place, or is on a contour" {
 
 test "a plane with no light is black" {
   picture = draw(Setup { ..portrait(), lights: [] }, Camera {}, 100)
-  frame = frame_for(portrait().plane, 100)
-  expect picture.pixel(frame.left + 10, frame.top + 10) == [0, 0, 0]
+  layout = layout_for(portrait().plane, 100)
+  expect picture.pixel(layout.cells.left + 10, layout.cells.top + 10) == [0, 0, 0]
 }
 
 test "a marked point gets a white cross at its place" {
   point = Point { name: "ear", position: [0.51, 1.99] }
   picture = draw(Setup { ..portrait(), points: [point] }, Camera {}, 150)
-  frame = frame_for(portrait().plane, 150)
+  layout = layout_for(portrait().plane, 150)
   (x, y) = each((100, 20), (97, 20), (103, 20), (100, 17), (100, 23))
-  expect picture.pixel(frame.left + x, frame.top + y) == [255, 255, 255]
+  expect picture.pixel(layout.cells.left + x, layout.cells.top + y) == [255, 255, 255]
 }
 
 test "the rulers' ticks are at their distances" {
   setup = portrait()
   picture = draw(setup, Camera {}, 150)
-  frame = frame_for(setup.plane, 150)
-  expect picture.pixel(frame.left + each(25, 75, 125), frame.top + 111) == channels(ink)
-  expect frame.up.map(tick => tick.label) == ["1m", "2m"]
-  expect picture.pixel(frame.left - 2, frame.top + 70) == channels(ink)
+  layout = layout_for(setup.plane, 150)
+  expect picture.pixel(layout.cells.left + each(25, 75, 125), layout.cells.top + 111)
+    == channels(ink)
+  expect Rulers(setup.plane, 150, layout.font).up.map(tick => tick.label) == ["1m", "2m"]
+  expect picture.pixel(layout.cells.left - 2, layout.cells.top + 70) == channels(ink)
 }
 
 test "any setup can be drawn" (plane: Plane, lights: [Light; 2], iso: exposure.Iso) {
@@ -68,11 +76,11 @@ test "any setup can be drawn" (plane: Plane, lights: [Light; 2], iso: exposure.I
 }
 
 // Returns what each color means by the legend in a map that's 100 cells wide.
-fn key_in(picture: Picture, frame: Frame) -> Map<List<u8>, Text> {
-  left = frame.left + 118
+fn key_in(picture: Picture, layout: Layout) -> Map<List<u8>, Text> {
+  left = layout.cells.left + 118
   var key = Map<List<u8>, Text>()
-  for top in frame.top..picture.height - 10 by 13 {
-    label = text_at(picture, left + 34, top + 1, frame.font, ink)
+  for top in layout.cells.top..picture.height - 10 by 13 {
+    label = text_at(picture, left + 34, top + 1, layout.font, ink)
     if label.is_empty() { break }
     for third, suffix in ["", "+1/3", "+2/3"] {
       meaning = if label.starts_with("f/") { "{label}{suffix}" } else { label }
@@ -100,8 +108,8 @@ test "each cell's color, looked up in the legend, is the f-stop that the report 
   setup = each(Setup { ..portrait(), points: [] }, crowded())
   camera = Camera { iso: each(1, 400, 1_000_000) }
   picture = draw(setup, camera, 100)
-  frame = frame_for(setup.plane, 100)
-  key = key_in(picture, frame)
+  layout = layout_for(setup.plane, 100)
+  key = key_in(picture, layout)
   stops = key.values().filter_map(meaning => f_stop.parse(meaning))
   (lowest, highest) =
     (stops.min() else panic("it has stops"), stops.max() else panic("it has stops"))
@@ -111,7 +119,7 @@ test "each cell's color, looked up in the legend, is the f-stop that the report 
   for y in 0..73 by 6 {
     for x in 0..100 by 7 {
       // A contour line's colors aren't in the legend.
-      meaning = key.get(picture.pixel(frame.left + x, frame.top + y)) else continue
+      meaning = key.get(picture.pixel(layout.cells.left + x, layout.cells.top + y)) else continue
       looked_up += 1
       position: [geometry.Coordinate; 2] = [
         -1.485 + 0.03 * F64(x),
@@ -145,7 +153,8 @@ test "the legend runs down to a marked point that's past the usual 8 stops" {
   }
 
   picture = draw(setup, Camera { iso: 10_000 }, 100)
-  labels = key_in(picture, frame_for(setup.plane, 100)).values().filter(label => not label.has('+'))
+  labels =
+    key_in(picture, layout_for(setup.plane, 100)).values().filter(label => not label.has('+'))
   expect labels[0] == "f/32"
   expect labels.last_items(3) == [dimmest, "less", "none"]
 }
@@ -156,7 +165,7 @@ test "the title names the camera, and fits over a narrow plane" {
   (resolution, dot) = each((100, 1), (501, 2))
   setup = Setup { ..lamp(), plane: narrow, points: [] }
   picture = draw(setup, Camera { iso: 3200, shutter }, resolution)
-  expect text_at(picture, frame_for(narrow, resolution).left, 8 * dot, Font { dot }, ink)
+  expect text_at(picture, layout_for(narrow, resolution).cells.left, 8 * dot, Font { dot }, ink)
     == "IS0 3200, 1/30 s"
 }
 
@@ -165,35 +174,28 @@ test "each marked point has its number in the report over it" {
   setup = Setup { ..portrait(), points: places.map(position => Point { name: "a", position }) }
 
   picture = draw(setup, Camera {}, 150)
-  frame = frame_for(setup.plane, 150)
+  layout = layout_for(setup.plane, 150)
   for (number, x, y) in [("1", 100, 20), ("2", 25, 70), ("3", 75, 95)] {
-    expect text_at(picture, frame.left + x - 2, frame.top + y - 14, frame.font, shading.white)
-      == number
+    expect text_at(
+      picture,
+      layout.cells.left + x - 2,
+      layout.cells.top + y - 14,
+      layout.font,
+      shading.white,
+    ) == number
   }
 }
 
 test "each tick has its own distance beside it" {
   setup = portrait()
   picture = draw(setup, Camera {}, 150)
-  Frame { left, top, font, .. } = frame_for(setup.plane, 150)
+  Layout { cells: Area { left, top, .. }, font, .. } = layout_for(setup.plane, 150)
   for (label, x) in [("-1m", 17), ("0m", 70), ("1m", 120)] {
     expect text_at(picture, left + x, top + 116, font, ink).words().first() == label
   }
 
   for (label, y) in [("2m", 16), ("1m", 67)] {
     expect text_at(picture, left - 17, top + y, font, ink) == label
-  }
-}
-
-test "long labels spread the ticks out, so that they don't overlap" {
-  resolution = each(100..300)
-  frame = frame_for(Plane { left: -999.999, right: -999.997, bottom: 0.0, top: 0.002 }, resolution)
-  ticks = frame.across
-  expect not ticks.is_empty()
-  for i in 1..ticks.size {
-    pixels_apart = (ticks[i].meters - ticks[i - 1].meters) / 0.002 * F64(resolution)
-    widths = frame.font.width(ticks[i - 1].label) + frame.font.width(ticks[i].label)
-    expect F64(widths) / 2.0 < pixels_apart
   }
 }
 
@@ -206,7 +208,7 @@ fn marked_at(places: [[geometry.Coordinate; 2]]) -> Setup {
 test "a forehead, a nose and a chin each have a cross and a number" {
   setup = marked_at([[0.001, 1.701], [0.001, 1.621], [0.001, 1.541]])
   picture = draw(setup, Camera {}, 800)
-  Frame { left, top, font, .. } = frame_for(setup.plane, 800)
+  Layout { cells: Area { left, top, .. }, font, .. } = layout_for(setup.plane, 800)
   for (number, y) in [("1", 186), ("2", 207), ("3", 229)] {
     expect (number, places_of(picture, number, font, shading.white).size) == (number, 1)
     for x in 393..=407 { expect picture.pixel(left + x, top + y) == [255, 255, 255] }
@@ -221,7 +223,7 @@ test "two points side by side don't share one number, or read as 12" {
 test "a point on the top edge leaves the title alone" {
   setup = marked_at([[-0.7, 2.4]])
   picture = draw(setup, Camera {}, 100)
-  Frame { left, font, .. } = frame_for(setup.plane, 100)
+  Layout { cells: Area { left, .. }, font, .. } = layout_for(setup.plane, 100)
   expect text_at(picture, left, 8, font, ink) == "IS0 100, 1/125 s"
   expect places_of(picture, "1", font, shading.white).size == 1
 }
@@ -233,7 +235,7 @@ fn Pixel.distance(self, other: Pixel) -> F64 {
 // Checks all that a reader needs of a map's marked points, wherever their numbers are put.
 fn expect_readable_points(setup: Setup, resolution: Resolution) {
   picture = draw(setup, Camera {}, resolution)
-  Frame { left, top, font, .. } = frame_for(setup.plane, resolution)
+  Layout { cells: Area { left, top, .. }, font, .. } = layout_for(setup.plane, resolution)
   grid = Grid(setup.plane, resolution, [], Camera {})
   crosses = setup.points.map(point => {
     Pixel { x: left + grid.column_at(point.position[0]), y: top + grid.row_at(point.position[1]) }
@@ -320,7 +322,7 @@ test "a crowd of points can be told apart, in the middle or against any edge" {
 test "a long number doesn't run off a map that has no ticks to widen its margin" {
   steps = List.filled_by(12, i => (Step(if i < 9 { 12 } else { 0 }), Step(12)))
   plane = Plane { left: 0.02, right: 0.48, bottom: 0.02, top: 0.48 }
-  expect frame_for(plane, 100).up.is_empty()
+  expect layout_for(plane, 100).marks.is_empty()
   expect_readable_points(marked_by_steps(plane, steps), 100)
 }
 
@@ -354,10 +356,10 @@ test "on any plane, the title and every tick's label stand whole and apart" (
 
   for plane in [any_plane, strip] {
     picture = draw(lit_from_the_corner(plane), Camera {}, 100)
-    frame = frame_for(plane, 100)
-    texts = (frame.across + frame.up).map(tick => tick.label) + ["ISO 100, 1/125 s"]
+    layout = layout_for(plane, 100)
+    texts = layout.marks.map(mark => mark.label) + ["ISO 100, 1/125 s"]
     for text in texts {
-      expect places_of(picture, text, frame.font, ink).size >= texts.count(other => other == text)
+      expect places_of(picture, text, layout.font, ink).size >= texts.count(other => other == text)
     }
   }
 }
@@ -365,7 +367,7 @@ test "on any plane, the title and every tick's label stand whole and apart" (
 test "the title shows a shutter speed that has a capital E" {
   shutter = shutter_speed("1E-2")
   picture = draw(lamp(), Camera { shutter }, 100)
-  expect text_at(picture, frame_for(lamp().plane, 100).left, 8, Font { dot: 1 }, ink)
+  expect text_at(picture, layout_for(lamp().plane, 100).cells.left, 8, Font { dot: 1 }, ink)
     .ends_with("-2 s")
 }
 
@@ -381,7 +383,7 @@ test "a point that stands out or turns gets a ring in place of its cross" {
 
   point = Point { name: "ear", position: [0.51, 1.99, z], facing: geometry.Aim { pan, tilt } }
   picture = draw(Setup { ..portrait(), points: [point] }, Camera {}, 150)
-  Frame { left, top, font, .. } = frame_for(portrait().plane, 150)
+  Layout { cells: Area { left, top, .. }, font, .. } = layout_for(portrait().plane, 150)
   white = pixels_of(picture, shading.white)
   rows = List.filled_by(7, y => {
     List
@@ -412,9 +414,10 @@ test "apart from its ring, a point leaves the map as it would be if it lay flat"
 
   expect (ringed.width, ringed.height) == (flat.width, flat.height)
   expect ringed.ppm() != flat.ppm()
-  frame = frame_for(plane, resolution)
+  layout = layout_for(plane, resolution)
   grid = Grid(plane, resolution, [], Camera {})
-  (middle_x, middle_y) = (frame.left + grid.column_at(x), frame.top + grid.row_at(0.0))
+  (middle_x, middle_y) =
+    (layout.cells.left + grid.column_at(x), layout.cells.top + grid.row_at(0.0))
   for row in 0..flat.height {
     for column in 0..flat.width {
       expect ringed.pixel(column, row) == flat.pixel(column, row)
