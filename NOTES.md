@@ -10,9 +10,9 @@ Rules 1 to 4 hold at every point, wherever it stands and faces.
 3. Light falls off with the square of the distance, and with the cosine at the light and at the
    surface.
 4. Twice the light is one stop more, in the exposure value, the f-stop and the ratio.
-5. An f-stop has its standard label and a camera's. Each reads back as the same count of third stops,
-   so `--target` and a want take either. `--camera-labels` alone decides which the report writes, and
-   never changes a reading, a power, a miss or the map.
+5. An f-stop has its standard label and a camera's. Each reads back as the same count of third
+   stops, so `--target` and a want take either. `--camera-labels` alone decides which the report
+   writes, and never changes a reading, a power, a miss or the map.
 6. The map's color at a spot stands for the f-stop that the report would give for a point that lies
    flat there.
 7. `--solve` never changes a locked light, and no allowed setting of the other powers beats the one
@@ -29,8 +29,7 @@ Rules 1 to 4 hold at every point, wherever it stands and faces.
   disc is taken as a 12-sided shape of the same area.
 - A flash counts as the steady light that would give the same exposure while the shutter is open. So
   its f-stop is the same at any shutter speed, while its lux and exposure value change.
-- The exposure value is at the chosen ISO: log2(lux × ISO / 250), as on an incident meter with no
-  dome.
+- The exposure value is at the chosen ISO: log2(lux × ISO / 250).
 - The suggested f-stop is the nearest third, and a tie goes to the smaller aperture. The series runs
   from f/0.5 to f/256+2/3, and past that it's too dark or too bright.
 - Two points, or two lights, may have the same name.
@@ -38,23 +37,16 @@ Rules 1 to 4 hold at every point, wherever it stands and faces.
   given in stops alone.
 - `--target` says when a light would have to leave its power range, and by how much. It's an error
   if there's no first point, or no light reaches it.
-- If `--solve` has several reasons to fail, it gives the first of these: no want, a wanted point that
-  no light reaches even with the unlocked ones at full power, and too many unlocked lights.
+- If `--solve` has several reasons to fail, it gives the first of these: no want, a wanted point
+  that no light reaches even with the unlocked ones at full power, and too many unlocked lights.
 - Every unlocked light counts toward the six that `--solve` allows, even one that reaches no wanted
   point. That one keeps its written power.
 - A wanted point that's past the series gets "too dark" or "too bright", with its miss in stops. If
   its light is so faint that it rounds to nothing at the found powers, it gets "no light" and a miss
   of "-", which counts as worse than any other.
-- The map's colors run down from its brightest stop, for at most 8 stops, or as far as the marked
-  points would need if they lay flat. So the same color can mean another f-stop on another map. Light
-  that's off the scale is "less" or "more" in the legend, and no light is "none".
-- A marked point's number goes over, beside or under it on the map, wherever it hides nothing and is
-  no nearer to another point. In a crowd with no such place, it's left out with no warning.
-- A pan or tilt of 360 isn't 0, so such a point gets a ring.
-- The white space after `P3` or `P6` is a space, a tab, a line feed, a vertical tab, a form feed or
-  a carriage return.
-- `/dev/stdout` is a link too. So if standard output is a file that already holds something else,
-  `--map /dev/stdout` is refused.
+- A marked point's number goes over, beside or under it on the map.
+- The white space after a PPM's `P3` or `P6` is a space, a tab, a line feed, a vertical tab, a form
+  feed or a carriage return.
 - A misspelled `want` or `locked` is refused even without `--solve`.
 - An unknown field in the setup is refused. So is a number outside these ranges, which keep the
   arithmetic finite: coordinates within 1,000 m, light sizes from 1 mm to 100 m, a plane of at least

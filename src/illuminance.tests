@@ -96,7 +96,7 @@ test "no spot gets more light than if the face filled its whole view" (
   expect light.source().lux_at(flat(light.x, light.y)) <= most * 1.000001
 }
 
-test "no meter gets more light than if the face filled its whole view, wherever it stands and faces" (
+test "no raised or turned meter gets more light than if the face filled its whole view" (
   light: AnyLight,
   place: [Coordinate; 3],
   facing: Aim,

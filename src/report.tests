@@ -35,7 +35,7 @@ test "each point is metered, and each light's part is shown" {
 }
 
 // A separate sum over 250,000 patches of each light gives the same lux and the same parts.
-test "the example has the report that README.md shows" {
+test "the portrait has the report that a sum over patches gives" {
   expect text(portrait(), Camera {}) == """
     ISO 100, 1/125 s
 

@@ -3,8 +3,32 @@ import server/scenarios { run_command }
 import /src/main { expect_report, with_tool }
 import /src/samples { setup_json, softbox_json }
 
+const headshot: Str = embed "../../examples/headshot.json"
+
 // Lights beside a subject, behind the plane, level with it and poking through it.
 const all_around: Str = embed "../../test/setups/all_around.json"
+
+test "the headshot has the report that README.md shows" with scenarios {
+  expect_report(
+    headshot,
+    "",
+    """
+      ISO 100, 1/125 s
+
+      light  power  aimed at
+      key    1/4    0.01, 1.52
+      fill   1/32   0.05, 1.60
+
+      #  point         lux    EV  f-stop   lit by
+      1  face        19423  12.9  f/8      key 90%, fill 10%
+      2  background   8515  11.7  f/4+2/3  key 72%, fill 28%
+
+      brighter  dimmer      stops  ratio
+      face      background    1.2  2.3:1
+
+      """,
+  )
+}
 
 test "ISO moves a flash's f-stop, and shutter speed doesn't" with scenarios {
   with_tool(() => {
@@ -144,8 +168,7 @@ test "a later point comes first only if it has over a thousandth more light" wit
   )
 }
 
-test "light that's too faint for an f-stop still has its lux, exposure value and ratios"
-    with scenarios {
+test "light that's too faint for an f-stop still has its lux and its ratios" with scenarios {
   glow = `{"name": "glow", "position": [0, 1.6, 0.1], "output": {"candela": 0.5},`
     + `"shape": {"type": "softbox", "width": 0.02, "height": 0.02}}`
   points = [

@@ -9,7 +9,7 @@ const clashing: Str = embed "../../test/setups/clashing.json"
 // Two steady lights that mirror each other, and one behind the plane.
 const mirrored: Str = embed "../../test/setups/mirrored.json"
 
-test "solving the face gives the report that README.md shows" with scenarios {
+test "solving the face gives the powers and the misses that README.md shows" with scenarios {
   expect_report(
     face_json,
     "--solve",
